@@ -1,0 +1,67 @@
+// dusk --listen HOST:PORT
+//
+// A UDP server that turns a wall switch's lighting rules into a list of switching times. It keeps
+// no state: each reply depends only on its request and the time.
+
+import cli
+import net
+import serving
+import tasks
+import ./wire
+
+data Options is cli.Cli {
+  listen: net.Address,  // where switches send their requests
+}
+
+data Datagram { sender: net.Peer, bytes: List<u8> }
+
+// Returns the reply to a datagram that arrives at the Unix time `now`, or none to stay silent.
+fn answer(datagram: [u8], now: Int) -> List<u8>? {
+  // A sender's address can be forged, so a larger reply could be used to flood someone else.
+  claim if result is some(reply) { reply.size <= datagram.size }
+
+  id = try wire.request_id(datagram)
+  wire.check_request(datagram) catch refusal { return wire.encode_refusal(id, refusal) }
+  wire.encode_time(id, now)
+}
+
+fn handle_datagram(socket: net.Socket, datagram: Datagram) {
+  reply = answer(datagram.bytes, Clock.now().seconds()) else return
+
+  // If this reply isn't sent, the switch asks again, as it does when one is lost.
+  _ = Udp.reply(socket, datagram.sender, reply)
+}
+
+fn next_datagram(socket: net.Socket) -> tasks.Next<Datagram> {
+  var bytes = List<u8>()
+  match Udp.receive(socket, edit bytes, wire.max_request_size) {
+    :ok(_, sender) => :ok(Datagram { sender, bytes })
+    :refused | :timed_out => :not_yet
+    :closed | :canceled | :malformed => :done
+  }
+}
+
+type SocketFailed {}
+
+SocketFailed is Shown {
+  fn text(self) -> LogLine { "the socket failed" }
+}
+
+// Answers datagrams until it's canceled. Each has its own task, so a panic ends only that one.
+fn serve(socket: net.Socket) {
+  tasks.workers<Datagram>(
+    limits: tasks.request_limits,
+    () => next_datagram(socket),
+    datagram => handle_datagram(socket, datagram),
+  )
+  if not tasks.is_canceled() { fail SocketFailed {} }
+}
+
+// The exit code is 0 after SIGTERM, 2 for a bad option, and 1 for any other failure.
+fn main() {
+  Options { listen: address } = cli.read<Options>("dusk")
+  _serving = serving.begin()
+  socket = net.listen_udp(address.host, address.port)
+  Console.line("listening on {address}")
+  tasks.cancel_when(() => serve(socket), () => { _ = Signal.wait_for_term() })
+}
