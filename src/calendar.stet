@@ -1,0 +1,47 @@
+// The dates on a switch's clock, each with its sunrise and sunset.
+import ./sun { Location }
+import ./units { day, hour }
+
+pub type Weekday = monday | tuesday | wednesday | thursday | friday | saturday | sunday
+
+// How many seconds a clock is ahead of UTC. These are the extremes of the world's time zones.
+pub type ClockOffset = Int where -12 * hour <= it <= 14 * hour
+
+// `midnight` is when the date begins on the switch's clock. In the far north, its sunset may come
+// after it has ended.
+pub type Date {
+  pub readonly weekday: Weekday,
+  pub readonly midnight: Int,
+  pub readonly mean_noon: Int,
+  pub readonly sunrise: Int,
+  pub readonly sunset: Int,
+  pub readonly next_sunrise: Int,
+}
+  claim @midnight <= @mean_noon < @midnight + day
+  claim @mean_noon - 13 * hour < @sunrise <= @sunset < @mean_noon + 13 * hour
+  claim @mean_noon + 11 * hour < @next_sunrise < @mean_noon + 25 * hour
+
+// Returns each date from the one that has the time `first` to the one that has `last`.
+pub fn dates(location: Location, offset: ClockOffset, first: Int, last: Int) -> List<Date> {
+  require first <= last
+  claim result.size > 0 and result[0].midnight <= first < result[0].midnight + day
+  claim result[result.size - 1].midnight <= last < result[result.size - 1].midnight + day
+  claim every i, date in result {
+    date.midnight == result[0].midnight + i * day and (date.midnight + offset).floor_mod(day) == 0
+  }
+
+  // Dates are numbered from 1 January 1970, which was a Thursday.
+  first_number = (first + offset).floor_div(day)
+  count = (last + offset).floor_div(day) - first_number + 1
+  first_midnight = first_number * day - offset
+  first_noon = location.mean_noon(first_midnight)
+  daylights = List.filled_by(count + 1, i => location.daylight(first_noon + i * day))
+  List.filled_by(count, i => Date {
+    weekday: Weekday.all[(first_number + i + Int(Weekday.thursday)).floor_mod(7)],
+    midnight: first_midnight + i * day,
+    mean_noon: first_noon + i * day,
+    sunrise: daylights[i].sunrise,
+    sunset: daylights[i].sunset,
+    next_sunrise: daylights[i + 1].sunrise,
+  })
+}
