@@ -1,6 +1,8 @@
-// Places and times that several modules' tests use.
+// Places, times and rules that several modules' tests use.
 import time
+import ./rules { Mark, Rule }
 import ./sun { Location }
+import ./units { hour, minute }
 
 pub const london = Location { latitude: 51_507_400, longitude: -127_800 }
 pub const new_york = Location { latitude: 40_712_800, longitude: -74_006_000 }
@@ -15,3 +17,7 @@ pub fn at(text: Str) -> Int {
 
 // Almanacs give the sun's times to the minute.
 pub fn is_about(time: Int, expected: Str) -> Bool { (time - at(expected)).abs() <= 60 }
+
+pub fn clock(hours: Int, minutes: Int = 0) -> Mark { :clock(hours * hour + minutes * minute) }
+
+pub fn daily(start: Mark, end: Mark) -> Rule { Rule { weekdays: 0b111_1111, start, end } }

@@ -1,0 +1,101 @@
+// A household's lighting rules, and the period that each one lights on a date.
+import ./calendar { Date, Weekday }
+import ./periods { Period, is_lit }
+import ./units { day, hour }
+
+// Seconds after midnight on the switch's clock.
+pub type TimeOfDay = Int where 0 <= it < day
+
+// Seconds after the sun's event, or before it if negative.
+pub type Shift = Int where -12 * hour <= it <= 12 * hour
+
+// Where a rule starts or ends.
+pub type Mark = clock(TimeOfDay) | sunrise(Shift) | sunset(Shift)
+
+// One bit for each weekday on which a rule starts, from Monday in the lowest.
+pub type Weekdays = u8 where it < 128
+
+pub data Rule { weekdays: Weekdays, start: Mark, end: Mark }
+
+const clock_noon = 12 * hour
+
+// "Sunrise until 01:00" runs past midnight, but "sunrise until 05:00" is for early summer mornings.
+const end_of_small_hours = 3 * hour
+
+fn Rule.starts_on(self, weekday: Weekday) -> Bool { ((@weekdays >> Int(weekday)) & 1) == 1 }
+
+// This goes by the rule's wording, and never by the day's sunrise or sunset. Otherwise a sunset
+// just after the ending time would move that end to the next evening.
+fn Rule.ends_next_day(self, date: Date) -> Bool {
+  match (@start, @end) {
+    (:clock(start), :clock(end)) => end <= start
+    (:clock(start), :sunrise(_)) => start >= clock_noon
+    (:sunrise(_), :clock(end)) => end < end_of_small_hours
+    // It has to be morning by the sun too, in case the clock is set to some distant time zone.
+    (:sunset(_), :clock(end)) => end < clock_noon and date.midnight + end < date.mean_noon
+    (:sunset(_), :sunrise(_)) => true
+    (:sunrise(_), :sunrise(_)) | (_, :sunset(_)) => false
+  }
+}
+
+// The period is empty if the sun has put its start after its end.
+pub fn Rule.period(self, date: Date) -> Period {
+  // A light that comes on at sunset is off by an afternoon or evening ending time of the same date,
+  // however late the sun sets. With a morning one, it's off before the next noon.
+  claim if @start is :sunset(_) and @end is :clock(time) {
+    result.end < date.mean_noon + day
+      and if time >= 12 * hour or date.midnight + time >= date.mean_noon {
+        result.end == date.midnight + time
+      }
+  }
+
+  // The same goes for a light that's on from a morning time until sunrise, however early that is.
+  claim if @start is :clock(time) and time < 12 * hour and @end is :sunrise(shift) {
+    result.end == date.sunrise + shift
+  }
+
+  claim if @start is :sunset(shift) { result.start == date.sunset + shift }
+  claim result.start >= date.midnight - reach_before and result.end <= date.midnight + reach_after
+
+  start = match @start {
+    :clock(time) => date.midnight + time
+    :sunrise(shift) => date.sunrise + shift
+    :sunset(shift) => date.sunset + shift
+  }
+
+  is_next_day = @ends_next_day(date)
+  end = match @end {
+    :clock(time) => date.midnight + time + if is_next_day { day } else { 0 }
+    :sunrise(shift) => shift + if is_next_day { date.next_sunrise } else { date.sunrise }
+    :sunset(shift) => date.sunset + shift
+  }
+
+  Period { start, end }
+}
+
+// How far a date's periods can reach from the midnight that begins it.
+pub const reach_before = 25 * hour
+pub const reach_after = 61 * hour
+
+// Some rule that starts on one of the dates has the light on at `time`.
+pub spec fn want_light(rules: [Rule], dates: [Date], time: Int) -> Bool {
+  any date in dates {
+    any rule in rules {
+      rule.starts_on(date.weekday) and rule.period(date).start <= time < rule.period(date).end
+    }
+  }
+}
+
+// Returns the period of each rule on each of its dates. They may overlap or be empty.
+pub fn periods_on(rules: [Rule], dates: [Date]) -> List<Period> {
+  claim every time: Int { is_lit(result, time) == want_light(rules, dates, time) }
+
+  var periods = List<Period>()
+  for date in dates {
+    for rule in rules {
+      if rule.starts_on(date.weekday) { periods.push(rule.period(date)) }
+    }
+  }
+
+  periods
+}

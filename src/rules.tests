@@ -1,0 +1,74 @@
+import ./calendar { ClockOffset }
+import ./fixtures { at, clock, daily, is_about, london, reykjavik, sydney, tromso }
+import ./sun { Location }
+import ./units { minute }
+
+fn date_of(location: Location, offset: ClockOffset, time: Str) -> Date {
+  calendar.dates(location, offset, at(time), at(time))[0]
+}
+
+fn is_empty(period: Period) -> Bool { period.end <= period.start }
+
+test "on from half an hour before sunset until eleven" {
+  period = daily(:sunset(-30 * minute), clock(23)).period(date_of(london, 0, "2027-12-21T12:00Z"))
+  expect is_about(period.start, "2027-12-21T15:23Z") and period.end == at("2027-12-21T23:00Z")
+}
+
+test "a sunset later than the ending time leaves the light off, even if it's after midnight" {
+  expect is_empty(daily(:sunset(0), clock(21)).period(date_of(london, hour, "2027-06-21T12:00Z")))
+
+  midsummer = date_of(reykjavik, 0, "2027-06-21T12:00Z")  // The sun sets at 00:04.
+  expect is_empty(daily(:sunset(-30 * minute), clock(23)).period(midsummer))
+  expect is_empty(daily(:sunset(0), clock(0)).period(midsummer))
+  expect is_empty(daily(:sunset(0), clock(0, 2)).period(midsummer))
+
+  late = daily(:sunset(0), clock(1)).period(midsummer)
+  expect is_about(late.start, "2027-06-22T00:04Z") and late.end == at("2027-06-22T01:00Z")
+}
+
+test "a late sunset leaves the light off on a clock from a distant time zone too" {
+  date = date_of(sydney, 0, "2027-12-22T12:00Z")  // The sun sets at 09:06 UTC.
+  expect is_empty(daily(:sunset(0), clock(9)).period(date))
+  expect daily(:sunset(0), clock(11)).period(date).end == at("2027-12-22T11:00Z")
+}
+
+test "a sunrise earlier than the starting time leaves the light off" {
+  expect is_empty(daily(clock(6), :sunrise(0)).period(date_of(london, hour, "2027-06-21T12:00Z")))
+}
+
+test "a rule's wording says which day it ends on" {
+  (start, end, expected): (Mark, Mark, Str) = each(
+    (clock(18), clock(18, 1), "2027-12-21T18:01Z"),
+    (clock(18), clock(18), "2027-12-22T18:00Z"),
+    (clock(22), clock(6), "2027-12-22T06:00Z"),
+    (clock(11, 59), :sunrise(0), "2027-12-21T08:04Z"),
+    (clock(12), :sunrise(0), "2027-12-22T08:04Z"),
+    (clock(17), :sunset(0), "2027-12-21T15:53Z"),
+    (:sunrise(0), clock(2, 59), "2027-12-22T02:59Z"),
+    (:sunrise(0), clock(3), "2027-12-21T03:00Z"),
+    (:sunrise(-hour), :sunrise(hour), "2027-12-21T09:04Z"),
+    (:sunrise(0), :sunset(-hour), "2027-12-21T14:53Z"),
+    (:sunset(0), clock(11, 59), "2027-12-22T11:59Z"),
+    (:sunset(0), clock(12), "2027-12-21T12:00Z"),
+    (:sunset(0), :sunrise(-hour), "2027-12-22T07:04Z"),
+    (:sunset(hour), :sunset(0), "2027-12-21T15:53Z"),
+  )
+  expect is_about(daily(start, end).period(date_of(london, 0, "2027-12-21T12:00Z")).end, expected)
+}
+
+test "in polar night an evening light comes on at noon, and under the midnight sun it stays off" {
+  rule = daily(:sunset(-30 * minute), clock(23))
+  winter = rule.period(date_of(tromso, hour, "2027-12-21T12:00Z"))
+  expect is_about(winter.start, "2027-12-21T11:12+01:00")
+  expect winter.end == at("2027-12-21T23:00+01:00")
+  expect is_empty(rule.period(date_of(tromso, 2 * hour, "2027-06-21T12:00Z")))
+}
+
+test "a rule's weekdays are the days that it starts on" {
+  week = calendar.dates(london, 0, at("2027-01-04T00:00Z"), at("2027-01-10T00:00Z"))
+  monday_and_saturday = Rule { weekdays: 0b010_0001, start: clock(22), end: clock(2) }
+  expect periods_on([monday_and_saturday], week) == [
+    Period { start: at("2027-01-04T22:00Z"), end: at("2027-01-05T02:00Z") },
+    Period { start: at("2027-01-09T22:00Z"), end: at("2027-01-10T02:00Z") },
+  ]
+}
