@@ -1,0 +1,77 @@
+import sim
+import ./fixtures { at, clock, daily, is_about, london, tromso }
+import ./schedule { Change }
+import ./units { day, hour, minute }
+
+fn Schedule.is_on_at(self, time: Int) -> Bool {
+  @changes.last_where(change => change.time <= time)?.is_on else @is_on
+}
+
+test "overlapping rules give one evening period" {
+  home = Household {
+    location: london,
+    offset: 0,
+    rules: [daily(clock(20), clock(23, 30)), daily(:sunset(-30 * minute), clock(23))],
+  }
+
+  plan = home.plan(at("2027-12-21T12:00Z"), room: 100)
+  expect not plan.is_on and plan.changes.size == 14
+  expect is_about(plan.changes[0].time, "2027-12-21T15:23Z")
+  expect plan.changes[1] == Change { time: at("2027-12-21T23:30Z"), is_on: false }
+}
+
+test "a period that began yesterday is the present state" {
+  home = Household { location: london, offset: 0, rules: [daily(:sunset(0), :sunrise(0))] }
+  plan = home.plan(at("2027-12-21T03:00Z"), room: 8)
+  expect plan.is_on and is_about(plan.changes[0].time, "2027-12-21T08:04Z")
+}
+
+test "sunset to sunrise never blinks in polar night or under the midnight sun" {
+  home = Household { location: tromso, offset: hour, rules: [daily(:sunset(0), :sunrise(0))] }
+  winter = home.plan(at("2027-12-15T12:00Z"), room: 8)
+  expect winter.is_on and winter.changes.is_empty()
+
+  summer = home.plan(at("2027-06-15T12:00Z"), room: 8)
+  expect not summer.is_on and summer.changes.is_empty()
+}
+
+test "an evening rule never lights the small hours, at any latitude in any week" {
+  home = Household {
+    location: Location {
+      latitude: each(-90, -67, 0, 55, 64, 66, 70, 78, 90) * 1_000_000,
+      longitude: 0,
+    },
+    offset: each(0, 2 * hour),
+    rules: [daily(:sunset(-30 * minute), clock(23))],
+  }
+
+  for week in 0..53 {
+    midnight = at("2027-01-01T00:00Z") - home.offset + week * 7 * day
+    plan = home.plan(midnight, room: 100)
+    for time in midnight..plan.until by day {
+      expect not plan.is_on_at(time + 23 * hour) and not plan.is_on_at(time + 3 * hour)
+    }
+  }
+}
+
+// Each period's edges are tried, for far more dates than the planner looks at.
+test "no date that matters is left out" (home: Household, moment: Moment) {
+  now = moment.seconds()
+  plan = home.plan(now, room: 10_000)
+  dates = calendar.dates(home.location, home.offset, now - 10 * day, now + 17 * day)
+  all = rules.periods_on(home.rules, dates)
+  for edge in all.flat_map(period => [period.start - 1, period.start, period.end - 1, period.end]) {
+    if now <= edge < plan.until {
+      expect plan.is_on_at(edge) == all.any(period => period.start <= edge < period.end)
+    }
+  }
+}
+
+test "asking again later gives the rest of the same schedule" (home: Household, moment: Moment) {
+  first = home.plan(moment.seconds(), room: 10_000)
+  later = first.now + Sim.below(horizon)
+  second = home.plan(later, room: 10_000)
+  expect second.is_on == first.is_on_at(later)
+  expect second.changes.filter(change => change.time < first.until)
+    == first.changes.filter(change => change.time > later)
+}
