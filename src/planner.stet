@@ -1,26 +1,50 @@
 // Works out a household's schedule from its rules.
 import ./calendar { ClockOffset, Date }
-import ./periods
+import ./periods { is_lit }
 import ./rules { Rule, want_light }
 import ./schedule { Schedule, horizon, state_at }
 import ./sun { Location }
+import ./vacation { Vacation, matching_time }
 
-pub data Household { location: Location, offset: ClockOffset, rules: List<Rule> }
+pub data Household {
+  location: Location,
+  offset: ClockOffset,
+  rules: List<Rule>,
+  vacation: Vacation = Vacation {},
+}
 
 // Every date whose rules could affect a schedule that begins at `now`.
 fn Household.dates_around(self, now: Int) -> List<Date> {
-  calendar.dates(@location, @offset, now - rules.reach_after, now + horizon + rules.reach_before)
+  first = now - @vacation.reach() - rules.reach_after
+  last = now + horizon + @vacation.reach() + rules.reach_before
+  calendar.dates(@location, @offset, first, last)
 }
 
 pub fn Household.plan(self, now: Int, room: Size) -> Schedule {
   claim result.now == now and result.changes.size <= room
   claim result.until == now + horizon or result.changes.size == room
 
-  // The light is on exactly when some rule wants it on.
+  // At home, the light is on exactly when some rule wants it on.
+  claim if @vacation.variation == 0 {
+    every time in now..result.until {
+      state_at(result.is_on, result.changes, time) == want_light(@rules, @dates_around(now), time)
+    }
+  }
+
+  // On vacation, it's as the rules want it at some time within the variation.
   claim every time in now..result.until {
-    state_at(result.is_on, result.changes, time) == want_light(@rules, @dates_around(now), time)
+    any near in time - @vacation.variation..=time + @vacation.variation {
+      state_at(result.is_on, result.changes, time) == want_light(@rules, @dates_around(now), near)
+    }
   }
 
   lit = periods.merge(rules.periods_on(@rules, @dates_around(now)))
-  schedule.upcoming(lit, now, room)
+  varied = @vacation.vary(lit)
+  prove every time: Int {
+    near = matching_time(@vacation.variation, lit, varied, time)
+    time - @vacation.variation <= near <= time + @vacation.variation
+      and is_lit(varied, time) == want_light(@rules, @dates_around(now), near)
+  }
+
+  schedule.upcoming(varied, now, room)
 }

@@ -59,7 +59,7 @@ test "no date that matters is left out" (home: Household, moment: Moment) {
   now = moment.seconds()
   plan = home.plan(now, room: 10_000)
   dates = calendar.dates(home.location, home.offset, now - 10 * day, now + 17 * day)
-  all = rules.periods_on(home.rules, dates)
+  all = home.vacation.vary(periods.merge(rules.periods_on(home.rules, dates)))
   for edge in all.flat_map(period => [period.start - 1, period.start, period.end - 1, period.end]) {
     if now <= edge < plan.until {
       expect plan.is_on_at(edge) == all.any(period => period.start <= edge < period.end)
@@ -74,4 +74,24 @@ test "asking again later gives the rest of the same schedule" (home: Household, 
   expect second.is_on == first.is_on_at(later)
   expect second.changes.filter(change => change.time < first.until)
     == first.changes.filter(change => change.time > later)
+}
+
+test "a vacation doesn't light an evening that a late sunset has canceled" (seed: u32) {
+  home = Household {
+    location: london,
+    offset: hour,
+    rules: [daily(:sunset(0), clock(21, 15))],  // The sun sets a few minutes later all week.
+    vacation: Vacation { seed, variation: hour },
+  }
+
+  plan = home.plan(at("2027-06-18T12:00Z"), room: 8)
+  expect not plan.is_on and plan.changes.is_empty()
+}
+
+test "a vacation doesn't open a gap between rules that touch" (seed: u32) {
+  vacation = Vacation { seed, variation: 30 * minute }
+  whole = Household { location: london, offset: 0, rules: [daily(clock(18), clock(23))], vacation }
+  split = Household { ..whole, rules: [daily(clock(20), clock(23)), daily(clock(18), clock(20))] }
+  now = at("2027-01-06T12:00Z")
+  expect split.plan(now, room: 100) == whole.plan(now, room: 100)
 }

@@ -1,0 +1,65 @@
+// Moves each change a little, so that an empty house doesn't look as if it's on a timer.
+import random
+import ./periods { Period, are_separate, is_lit }
+
+// Each change moves by up to `variation` seconds either way. It's 0 when the household is at home.
+pub data Vacation { seed: u32 = 0, variation: Variation = 0 }
+
+pub type Variation = Int where 0 <= it <= 255 * 60
+
+// A change takes up to a third of the time on each side, so it can't meet its neighbor.
+const share = 3
+
+// How far away another change can be, and still affect what happens at some time.
+pub fn Vacation.reach(self) -> Int { (1 + share) * @variation }
+
+// Moves a change that's `before` seconds after the last one, and `after` seconds before the next.
+// The draw depends on the change's own time and not on when the switch asks, so it's repeatable.
+fn Vacation.move(self, time: Int, before: Int, after: Int) -> Int {
+  proved require before >= 0 and after >= 0
+  claim time - min(@variation, before / 3) <= result <= time + min(@variation, after / 3)
+
+  earliest = time - min(@variation, before / share)
+  latest = time + min(@variation, after / share)
+  var rng = random.stream(@seed, time)
+  earliest + rng.below(latest - earliest + 1)
+}
+
+pub fn Vacation.vary(self, periods: [Period]) -> List<Period> {
+  proved require are_separate(periods)
+
+  // No period is added, lost or joined to another, and none moves further than was asked.
+  claim result.size == periods.size and are_separate(result)
+  claim are_within(@variation, periods, result)
+
+  ample = share * @variation
+  List.filled_by(periods.size, i => {
+    Period { start, end } = periods[i]
+    gap_before = if i > 0 { start - periods[i - 1].end } else { ample }
+    gap_after = if i + 1 < periods.size { periods[i + 1].start - end } else { ample }
+    Period {
+      start: @move(start, before: gap_before, after: end - start),
+      end: @move(end, before: end - start, after: gap_after),
+    }
+  })
+}
+
+pub spec fn are_within(limit: Int, periods: [Period], varied: [Period]) -> Bool {
+  varied.size == periods.size and every i, period in periods {
+    (varied[i].start - period.start).abs() <= limit and (varied[i].end - period.end).abs() <= limit
+  }
+}
+
+// Returns a time within `limit` of `time`, at which the plain periods are as the varied ones are.
+pub spec fn matching_time(limit: Int, periods: [Period], varied: [Period], time: Int) -> Int {
+  require limit >= 0, are_separate(periods), are_within(limit, periods, varied)
+  claim time - limit <= result <= time + limit
+  claim is_lit(periods, result) == is_lit(varied, time)
+
+  if varied.find_where(period => period.start <= time < period.end) is some(i) {
+    return max(periods[i].start, min(time, periods[i].end - 1))
+  }
+
+  i = periods.find_where(period => period.start <= time < period.end) else return time
+  if time < varied[i].start { periods[i].start - 1 } else { periods[i].end }
+}

@@ -1,0 +1,36 @@
+import ./units { day, hour, minute }
+
+fn evenings(count: Size) -> List<Period> {
+  List.filled_by(count, i => Period { start: i * day + 18 * hour, end: i * day + 23 * hour })
+}
+
+test "changes spread over the whole variation, both ways, and differ from day to day" {
+  varied = Vacation { seed: 7, variation: 20 * minute }.vary(evenings(365))
+  starts = varied.map(period => period.start % day - 18 * hour)
+  ends = varied.map(period => period.end % day - 23 * hour)
+  expect starts != ends
+  for shifts in [starts, ends] {
+    expect shifts.any(shift => shift < -19 * minute) and shifts.any(shift => shift > 19 * minute)
+    expect Set.of(shifts).size > 300
+  }
+}
+
+test "another seed gives other times" {
+  expect Vacation { seed: 1, variation: hour }.vary(evenings(3))
+    != Vacation { seed: 2, variation: hour }.vary(evenings(3))
+}
+
+test "a short period or gap keeps at least a third of its length" (seed: u32) {
+  varied = Vacation { seed, variation: hour }.vary([
+    Period { start: 0, end: 90 },
+    Period { start: 180, end: day },
+  ])
+  expect varied[0].end - varied[0].start >= 30 and varied[1].start - varied[0].end >= 30
+}
+
+// Switches on vacation would jump to other times if an upgrade changed the generator. These
+// times were recorded from the first version.
+test "a seed gives the same times in every release" {
+  expect Vacation { seed: 7, variation: 20 * minute }.vary(evenings(1))
+    == [Period { start: 65_214, end: 83_832 }]
+}
