@@ -1,4 +1,5 @@
 // Places, times and rules that several modules' tests use.
+import codec
 import time
 import ./rules { Mark, Rule }
 import ./sun { Location }
@@ -21,3 +22,15 @@ pub fn is_about(time: Int, expected: Str) -> Bool { (time - at(expected)).abs() 
 pub fn clock(hours: Int, minutes: Int = 0) -> Mark { :clock(hours * hour + minutes * minute) }
 
 pub fn daily(start: Mark, end: Mark) -> Rule { Rule { weekdays: 0b111_1111, start, end } }
+
+pub fn hex(text: Str) -> List<u8> { codec.from_hex(text.replace(" ", "")) else panic("bad hex") }
+
+pub fn padded(take bytes: List<u8>, size: Size = 64) -> List<u8> {
+  bytes.grow_to(size, 0)
+  bytes
+}
+
+// Request 42, from London in winter: every day from half an hour before sunset until 23:00.
+pub fn evening_request(size: Size = 64) -> List<u8> {
+  padded(hex("44534b51 0000002a 01 01 0000 0311f0c8 fffe0cc8 00000000 00 7f 02ffe2 000564"), size)
+}

@@ -21,11 +21,20 @@ fn answer(datagram: [u8], now: Int) -> List<u8>? {
   claim if result is some(reply) { reply.size <= datagram.size }
 
   id = try wire.request_id(datagram)
-  wire.check_request(datagram) catch refusal { return wire.encode_refusal(id, refusal) }
-  wire.encode_time(id, now)
+  household = wire.decode_request(datagram) catch refusal {
+    return wire.encode_refusal(id, refusal)
+  }
+
+  wire.encode_schedule(id, household.plan(now, wire.room_for_changes(datagram.size)))
 }
 
 fn handle_datagram(socket: net.Socket, datagram: Datagram) {
+  claim before Udp.reply(_, to, bytes) {
+    to == datagram.sender and bytes.size <= datagram.bytes.size
+  }
+
+  claim Udp.reply.calls.size <= 1
+
   reply = answer(datagram.bytes, Clock.now().seconds()) else return
 
   // If this reply isn't sent, the switch asks again, as it does when one is lost.

@@ -1,7 +1,9 @@
 // These tests run the real main on a simulated network and clock.
-import codec
+import sim
 import time
 import server/scenarios { checkpoint, move_clock, send_sigterm, udp_connect_to, write_bytes }
+import ./fixtures { at, evening_request, hex, is_about, padded }
+import ./schedule { Change }
 
 with scenarios
 
@@ -19,18 +21,72 @@ fn send(datagram: [u8], client: Str = "switch") -> List<u8> {
   write_bytes(client, datagram, 100ms).bytes()
 }
 
-fn hex(text: Str) -> List<u8> { codec.from_hex(text.replace(" ", "")) else panic("bad hex") }
-
-fn padded(take bytes: List<u8>, size: Size = 64) -> List<u8> {
-  bytes.grow_to(size, 0)
-  bytes
+fn changes_in(reply: [u8]) -> List<Change> {
+  now = Int(reply.be64(12) else panic("no time"))
+  reply[29..].chunks(4).map(bytes => Change {
+    time: now + ((bytes.be32(0) else panic("a short change")) & 0xff_ffff),
+    is_on: bytes[0] == 1,
+  })
 }
 
-test "a reply has the request's id and the server's time" {
+test "a switch gets its present state, its next changes and a time to ask again" {
   with_server("2027-01-06T12:00:00Z", () => {
-    expect send(padded(hex("44534b51 0000002a 01")))
-      == hex("44534b52 0000002a 01 00 000000006b3e2cc0")
+    reply = send(evening_request())
+    expect reply[..20] == hex("44534b52 0000002a 01 00 0008 000000006b3e2cc0")
+    expect reply.size == 61 and reply.be32(20) == 86_400 and reply[28] == 0
+
+    // The sun sets at 16:08, and four days later at 16:13.
+    changes = changes_in(reply)
+    expect changes[0].is_on and is_about(changes[0].time, "2027-01-06T15:38Z")
+    expect changes[1] == Change { time: at("2027-01-06T23:00Z"), is_on: false }
+    expect changes[7] == Change { time: at("2027-01-09T23:00Z"), is_on: false }
+    expect is_about(at("2027-01-06T12:00Z") + (reply.be32(24) else 0), "2027-01-10T15:43Z")
   })
+}
+
+test "more padding gets more changes, up to a week's" {
+  with_server("2027-01-06T18:00:00Z", () => {
+    expect changes_in(send(evening_request(68))).size == 9
+    expect changes_in(send(evening_request(69))).size == 10
+
+    reply = send(evening_request(1200))
+    expect reply[28] == 1 and changes_in(reply).size == 14 and reply.be32(24) == 604_800
+  })
+}
+
+test "a switch on vacation gets the same varied times when it asks again" {
+  with_server("2027-01-06T12:00:00Z", () => {
+    var request = evening_request(100)
+    at_home = changes_in(send(request))
+    request[24] = 20
+    away = changes_in(send(request))
+    expect away.size == at_home.size and away != at_home
+    for i, change in away { expect (change.time - at_home[i].time).abs() <= 20 * 60 }
+
+    move_clock(24h)
+    expect changes_in(send(request))[..12] == away[2..]
+  })
+}
+
+test "switches that ask at once each get their own reply" {
+  with_server("2027-01-06T12:00:00Z", () => {
+    for i in 0..3 { udp_connect_to("switch-{i}", 8090) }
+
+    replies = simulate(only: [], () => tasks.map_index(3, i => {
+      var request = evening_request(64 + 4 * i)
+      request[7] = u8(i)
+      send(request, "switch-{i}")
+    }))
+
+    for i, reply in replies { expect reply[7] == i and changes_in(reply).size == 8 + i }
+  })
+}
+
+test "any request gets a reply that fits, at any time" (now: Moment) {
+  var request = evening_request()
+  for _ in 0..3 { request[8 + Sim.below(25)] = u8(Sim.below(256)) }
+
+  expect answer(request, now.seconds()) is some(reply) and reply.size <= request.size
 }
 
 test "a request that's too short, or of another version, is refused" {

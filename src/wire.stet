@@ -1,4 +1,12 @@
 // The bytes of requests and replies. README.md describes them for a switch's programmer.
+import cursor { Cursor }
+import ./calendar { ClockOffset }
+import ./planner { Household }
+import ./rules { Mark, Rule, Shift, TimeOfDay, Weekdays }
+import ./schedule { Change, Schedule }
+import ./sun { Latitude, Location, Longitude }
+import ./units { minute }
+import ./vacation { Vacation }
 
 // The two differ, so that a forged sender can't make two servers answer each other forever.
 const request_magic = "DSKQ"
@@ -14,11 +22,18 @@ pub const min_request_size = 64
 // This passes through any IPv6 network in one piece. Longer datagrams are dropped.
 pub const max_request_size = 1200
 
+const reply_header_size = 29
+const change_size = 4
+
 const status_ok: u8 = 0
 
 pub table Refusal | status: u8 {
   unknown_version | 1
   too_short       | 2
+  bad_rule_count  | 3
+  bad_offset      | 4
+  bad_location    | 5
+  bad_rule        | 6
 }
 
 // Returns none if the datagram isn't a request in any version of this protocol.
@@ -27,9 +42,63 @@ pub fn request_id(datagram: [u8]) -> u32? {
   datagram.be32(4)
 }
 
-pub fn check_request(datagram: [u8]) fails Refusal {
+pub fn decode_request(datagram: [u8]) -> Household fails Refusal {
   if datagram.get(8) != version { fail :unknown_version }
   if datagram.size < min_request_size { fail :too_short }
+
+  var fields = cursor.new(datagram[9..])
+  household = read_household(edit fields) catch cursor.Error(_) { fail :bad_rule_count }
+
+  // Anything but padding would be a rule that wasn't counted, and so would never be obeyed.
+  if fields.rest.any(byte => byte != 0) { fail :bad_rule_count }
+  household
+}
+
+fn read_household(edit fields: Cursor) -> Household {
+  rule_count = fields.u8()
+  offset = ClockOffset.of(read_minutes(edit fields)) else fail Refusal.bad_offset
+  latitude = Latitude.of(i32.wrap(fields.be32())) else fail Refusal.bad_location
+  longitude = Longitude.of(i32.wrap(fields.be32())) else fail Refusal.bad_location
+  seed = fields.be32()
+  variation = Int(fields.u8()) * minute
+
+  var listed = List<Rule>()
+  for _ in 0..rule_count { listed.push(read_rule(edit fields)) }
+
+  Household {
+    location: Location { latitude, longitude },
+    offset,
+    rules: listed,
+    vacation: Vacation { seed, variation },
+  }
+}
+
+fn read_rule(edit fields: Cursor) -> Rule {
+  weekdays = Weekdays.of(fields.u8()) else fail Refusal.bad_rule
+  start = read_mark(edit fields) else fail Refusal.bad_rule
+  end = read_mark(edit fields) else fail Refusal.bad_rule
+  Rule { weekdays, start, end }
+}
+
+fn read_mark(edit fields: Cursor) -> Mark? {
+  kind = fields.u8()
+  seconds = read_minutes(edit fields)
+  match kind {
+    0 => :clock(try TimeOfDay.of(seconds))
+    1 => :sunrise(try Shift.of(seconds))
+    2 => :sunset(try Shift.of(seconds))
+    else => none
+  }
+}
+
+// Reads a signed number of minutes, and returns it in seconds.
+fn read_minutes(edit fields: Cursor) -> Int { Int(i16.wrap(fields.be16())) * minute }
+
+// How many changes fit in a reply that's no larger than the request.
+pub fn room_for_changes(request_size: Size) -> Size {
+  require request_size >= min_request_size
+
+  (request_size - reply_header_size) / change_size
 }
 
 fn reply_prefix(id: u32, status: u8) -> List<u8> {
@@ -42,8 +111,37 @@ fn reply_prefix(id: u32, status: u8) -> List<u8> {
 
 pub fn encode_refusal(id: u32, refusal: Refusal) -> List<u8> { reply_prefix(id, refusal.status) }
 
-pub fn encode_time(id: u32, now: Int) -> List<u8> {
+pub fn encode_schedule(id: u32, plan: Schedule) -> List<u8> {
+  claim result.size == 29 + 4 * plan.changes.size
+
+  // The bytes say what the schedule does.
+  claim result.be16(10) is some(count) and count == plan.changes.size
+  claim result.be32(20) is some(wait) and plan.now + wait == plan.ask_again()
+  claim result.be32(24) is some(covered) and plan.now + covered == plan.until
+  claim (result[28] == 1) == plan.is_on
+  claim every i, change in plan.changes { is_written(change, plan.now, result, 29 + 4 * i) }
+
   var bytes = reply_prefix(id, status_ok)
-  bytes.put_be64(u64.wrap(now))  // The field is signed, in two's complement.
+  bytes.put_be16(u16(plan.changes.size))
+  bytes.put_be64(u64.wrap(plan.now))  // The field is signed, in two's complement.
+  bytes.put_be32(u32(plan.ask_again() - plan.now))
+  bytes.put_be32(u32(plan.until - plan.now))
+  bytes.push(state_byte(plan.is_on))
+  for change in plan.changes {
+    // A week's seconds fit in three bytes.
+    bytes.push(state_byte(change.is_on))
+    bytes.extend(u32(change.time - plan.now).be_bytes()[1..])
+  }
+
   bytes
+}
+
+fn state_byte(is_on: Bool) -> u8 {
+  if is_on { 1 } else { 0 }
+}
+
+spec fn is_written(change: Change, now: Int, bytes: [u8], at: Int) -> Bool {
+  0 <= at <= bytes.size - 4
+    and (bytes[at] == 1) == change.is_on
+    and now + 65_536 * bytes[at + 1] + 256 * bytes[at + 2] + bytes[at + 3] == change.time
 }
