@@ -1,0 +1,80 @@
+// Tries the built server on real sockets, with the largest request and many switches at once.
+// The program's path is in PROGRAM, and a free port is in PORT.
+import exec
+import net
+import settings
+import tasks
+import unix
+
+const switches = 20
+const requests_each = 50
+
+// It's 1,200 bytes with 167 rules, from Tromsø on vacation. Each rule lights its own four minutes
+// of every day, so there are far more changes than fit.
+fn largest_request(id: u32) -> List<u8> {
+  var bytes = copy "DSKQ".bytes
+  bytes.put_be32(id)
+  bytes.extend([1, 167])
+  bytes.put_be16(60)
+  bytes.put_be32(69_649_200)
+  bytes.put_be32(18_955_300)
+  bytes.put_be32(id)
+  bytes.push(255)
+  for rule in 0..167 {
+    bytes.extend([0x7f, 0])
+    bytes.put_be16(u16(8 * rule))
+    bytes.push(0)
+    bytes.put_be16(u16(8 * rule + 4))
+  }
+
+  bytes.grow_to(1200, 0)
+  bytes
+}
+
+fn check_reply(reply: [u8], id: u32) {
+  if not reply.starts_with("DSKR") or reply.be32(4) != id { panic("not this request's reply") }
+  if reply.size != 1197 or reply[9] != 0 or reply.be16(10) != 292 { panic("not a full schedule") }
+
+  var state = reply[28], seconds = u32(0)
+  for change in reply[29..].chunks(4) {
+    next = (change.be32(0) else panic("a short change")) & 0xff_ffff
+    if change[0] != 1 - state or next <= seconds { panic("the changes don't alternate in order") }
+    state = change[0]
+    seconds = next
+  }
+}
+
+fn play_switch(port: net.Port, number: Int) {
+  :ok(socket) = Udp.connect("127.0.0.1", port) else panic("no socket")
+
+  // If this got a reply, it would arrive in place of the first real one.
+  _ = Udp.write(socket, largest_request(0) + [0])
+
+  for turn in 1..=requests_each {
+    id = u32(number * requests_each + turn)
+    if Udp.write(socket, largest_request(id)) is not :sent { panic("couldn't send") }
+    var reply = List<u8>()
+    if tasks.limit_waits(10s, () => Udp.receive(socket, edit reply, 2000)) is not :ok(_, _) {
+      panic("no reply")
+    }
+
+    check_reply(reply, id)
+  }
+}
+
+fn main() {
+  program = Env.get("PROGRAM") else panic("PROGRAM isn't set")
+  port = settings.port("PORT") else panic("PORT isn't set")
+  command = exec.any_program(program, ["--listen", "127.0.0.1:{port}"])
+  :started(server) = exec.start(command, exec.Start { output: :pipe, error: :inherit })
+    else panic("the server didn't start")
+  if Exec.stream(server, :output)?.next() is none { panic("the server didn't start") }
+
+  _ = tasks.map_index(switches, number => play_switch(port, number))
+
+  // On Windows, :term is a kill.
+  stopped = exec.stop(server, :term, 10s)
+  if stopped is not :exited(0) and Process.system() is not :windows {
+    panic("the server didn't stop cleanly")
+  }
+}
