@@ -14,3 +14,12 @@
 5. Asking again never changes my schedule, even on vacation. A vacation moves each change by no more than I allowed, and never adds or drops one.
 6. My switch is told to ask again before its schedule runs out.
 7. Nobody can use the server to flood me: a reply is never larger than its request.
+
+## Other rules that a user would notice
+- Sunrise and sunset are when the sun's upper edge meets a level horizon at sea level. Hills and height are ignored.
+- A sunset after midnight belongs to the date before, for its weekday and its ending time.
+- Shifts apply to a polar stand-in too. So "half an hour before sunset until sunrise" lights half an hour of each night under the midnight sun.
+- A change at the very second of a request is part of the present state.
+- A rule with no weekdays is accepted and does nothing. With no rules, the light is off.
+- A vacation varies the periods after they're merged, so rules that touch never open a gap. A change takes at most a third of the period or gap beside it, so short ones vary less.
+- A switch is told to ask again halfway through its schedule, or in a day if that's sooner.

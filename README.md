@@ -1,6 +1,92 @@
 # Dusk Schedule for Switches
 
-A UDP server that turns lighting rules based on sunrise and sunset into exact switching times.
+A UDP server that lets a cheap wall switch follow the seasons. The switch sends its location, clock offset and rules, such as "on from half an hour before sunset until eleven". It gets back its present state, as many upcoming changes as fit, and a time to ask again. It needs no calendar, and only has to count seconds.
 
     stet build
     tmp/main --listen 127.0.0.1:7878
+
+The server saves nothing, and stops on SIGTERM. Keep its clock right, since every schedule starts from it. This Python plays a switch in London with the rule above:
+
+```python
+import socket, struct, time
+
+request = struct.pack(">4sIBBhiiIB", b"DSKQ", 42, 1, 1, 0, 51_507_400, -127_800, 0, 0)
+request += struct.pack(">BBhBh", 0x7F, 2, -30, 0, 23 * 60)
+switch = socket.socket(socket.AF_INET, socket.SOCK_DGRAM)
+switch.settimeout(2)
+switch.sendto(request.ljust(64, b"\0"), ("127.0.0.1", 7878))
+reply = switch.recv(64)
+
+now, ask_again, covered, state = struct.unpack_from(">qIIB", reply, 12)
+print("on" if state else "off", "now; ask again in", ask_again, "s")
+for (change,) in struct.iter_unpack(">I", reply[29:]):
+    when = time.gmtime(now + (change & 0xFFFFFF))
+    print(time.strftime("%a %H:%M:%S", when), "on" if change >> 24 else "off")
+```
+
+## The protocol
+Numbers are big-endian. A **request** is one datagram of 64 to 1,200 bytes. A reply is never larger than its request, so pad the request with zeros to the size of the switch's buffer: 64 bytes make room for 8 changes, and every 4 more for another.
+
+| Byte | Type | Request field |
+|-|-|-|
+| 0 | 4 bytes | `DSKQ` |
+| 4 | u32 | An id, which the reply repeats. Use a new random one each time, and ignore other replies |
+| 8 | u8 | The version, 1 |
+| 9 | u8 | The number of rules. Up to 167 fit |
+| 10 | i16 | Minutes that the household's clocks are ahead of UTC, from -720 to 840 |
+| 12 | i32 | Latitude, in millionths of a degree north |
+| 16 | i32 | Longitude, in millionths of a degree east |
+| 20 | u32 | The vacation seed. Keep it the same, and different from the neighbors' |
+| 24 | u8 | Minutes by which a vacation may move each change, either way. 0 at home |
+| 25 | 7 bytes each | The rules, and then zeros |
+
+A **rule** is a u8 of the weekdays on which it starts (Monday is 0x01 and Sunday 0x40), a start and an end. Each of those is a u8 kind and an i16 of minutes. Kind 0 is the clock, from 0 to 1439 after midnight. Kind 1 is sunrise and kind 2 is sunset, from -720 before to 720 after.
+
+| Byte | Type | Reply field |
+|-|-|-|
+| 0 | 4 bytes | `DSKR` |
+| 4 | u32 | The request's id |
+| 8 | u8 | The version, 1 |
+| 9 | u8 | The status. Unless it's 0, the reply ends here |
+| 10 | u16 | The number of changes |
+| 12 | i64 | The server's Unix time. The seconds below count from it |
+| 20 | u32 | Seconds until the switch should ask again, which is a day at most |
+| 24 | u32 | Seconds that this schedule covers, which is a week at most |
+| 28 | u8 | The present state: 1 for on, 0 for off |
+| 29 | 4 bytes each | The changes: a u8 of the new state, and a u24 of seconds |
+
+The status is 1 for an unknown version, 2 for a request under 64 bytes, 3 if the number of rules doesn't match the bytes, 4 for a bad offset, 5 for a bad location and 6 for a bad rule. A datagram that's under 10 bytes, is over 1,200 or doesn't begin with `DSKQ` gets no reply.
+
+If no reply comes, keep following the last schedule, and retry at growing intervals. Ask at once when the rules or the clock offset change. Nothing is encrypted or signed.
+
+## What rules mean
+The light is on whenever any rule has it on. A rule ends on the day that it starts, except for these, which end on the next:
+
+| From | Until |
+|-|-|
+| a clock time | the same or an earlier clock time |
+| a clock time of 12:00 or later | sunrise |
+| sunrise | a clock time before 03:00 |
+| sunset | a clock time before noon, both by the clock and by mean solar time |
+| sunset | sunrise |
+
+If the sun puts a rule's start after its end, the rule does nothing that day. When the sun doesn't rise, sunrise and sunset are both at solar noon. When it doesn't set, both are at solar midnight.
+
+## What's proved, and what's tested
+Proved, for every call that returns:
+- Changes strictly alternate from the present state, in time order, and the reply's bytes hold exactly those changes.
+- A switch that obeys its schedule is on exactly when one of its rules' periods is. On vacation, it's as those periods are at some time within the variation, and no period is added, lost or joined to another. Which dates are looked at, and the period that a rule gives on each, are only tested, apart from the next line.
+- A rule from sunset until a clock time of 12:00 or later ends at that time on the same date, wherever the sun is. One until a morning time ends before the next mean solar noon. A vacation can add its variation to that.
+- The time to ask again is in the future, and no later than the end of the schedule.
+- A datagram gets at most one reply, which goes to its sender and is no larger than it was.
+
+Only tested:
+- The sun's times. They're within a minute of five almanac dates, and of a second formula up to 60° from the equator until 2100. Nearer the poles, expect larger errors on days when the sun barely crosses the horizon.
+- That every place and date gets a schedule, including the poles.
+- That asking again gives the rest of the same schedule, on vacation too.
+- Reading requests, refusing bad ones, and filling the room in a reply.
+
+Arithmetic and indexes that the compiler can't prove safe are checked at run time, and a failure loses only that request.
+
+## The code
+In src/, main has the socket and wire the bytes. planner joins the rest, in this order: sun, calendar, rules, periods (merging), vacation and schedule. test/run.stet tries the built server. It uses one core, and answered about 4,000 of the largest requests a second in under 3 MB.
