@@ -81,7 +81,7 @@ Proved, for every call that returns:
 - A datagram gets at most one reply, which goes to its sender and is no larger than it was.
 
 Only tested:
-- The sun's times. They're within a minute of five almanac dates, and of a second formula up to 60° from the equator until 2100. Nearer the poles, expect larger errors on days when the sun barely crosses the horizon.
+- The sun's times. They're within a minute of five well-known solstice times, and of a second formula up to 60° from the equator until 2100. Nearer the poles, expect larger errors on days when the sun barely crosses the horizon.
 - That every place and date gets a schedule, including the poles.
 - That asking again gives the rest of the same schedule, on vacation too.
 - Reading requests, refusing bad ones, and filling the room in a reply.

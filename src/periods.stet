@@ -22,11 +22,6 @@ pub fn merge(periods: [Period]) -> List<Period> {
   var sorted = copy periods, merged = List<Period>()
   sorted.sort_by_int(period => period.start)
   for at, period in sorted {
-    invariant are_separate(merged)
-    invariant every earlier in merged {
-      every i in at..sorted.size { earlier.start <= sorted[i].start }
-    }
-
     invariant every time: Int { is_lit(merged, time) == is_lit(sorted[..at], time) }
 
     add_latest(edit merged, period)

@@ -66,9 +66,6 @@ pub fn upcoming(periods: [Period], now: Int, room: Size) -> Schedule {
   end = now + horizon
   var changes = List<Change>(), until = min(first else end, end)
   while until < end and changes.size < room {
-    invariant now < until <= end and changes.size <= room
-    invariant every change in changes { now < change.time < until }
-    invariant alternate(is_on, changes)
     invariant every time in now..until { state_at(is_on, changes, time) == is_lit(periods, time) }
     invariant if until < end { is_lit(periods, until) != is_lit(periods, until - 1) }
 

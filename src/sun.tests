@@ -2,6 +2,7 @@ import ./fixtures { at, is_about, london, new_york, reykjavik, sydney, tromso }
 
 fn Location.on(self, midnight: Int) -> Daylight { @daylight(@mean_noon(midnight)) }
 
+// These well-known solstice times were written from memory, with no almanac at hand.
 test "the sun's times match the almanac's" {
   (location, midnight, sunrise, sunset) = each(
     (london, "2027-06-21T00:00+01:00", "2027-06-21T04:43+01:00", "2027-06-21T21:21+01:00"),
