@@ -2,6 +2,7 @@
 import cursor { Cursor }
 import ./calendar { ClockOffset }
 import ./planner { Household }
+import ./protocol
 import ./rules { Mark, Rule, Shift, TimeOfDay, Weekdays }
 import ./schedule { Change, Schedule }
 import ./sun { Latitude, Location, Longitude }
@@ -109,17 +110,14 @@ fn reply_prefix(id: u32, status: u8) -> List<u8> {
   bytes
 }
 
-pub fn encode_refusal(id: u32, refusal: Refusal) -> List<u8> { reply_prefix(id, refusal.status) }
+pub fn encode_refusal(id: u32, refusal: Refusal) -> List<u8> {
+  claim protocol.is_refusal(result, id, refusal.status)
+
+  reply_prefix(id, refusal.status)
+}
 
 pub fn encode_schedule(id: u32, plan: Schedule) -> List<u8> {
-  claim result.size == 29 + 4 * plan.changes.size
-
-  // The bytes say what the schedule does.
-  claim result.be16(10) is some(count) and count == plan.changes.size
-  claim result.be32(20) is some(wait) and plan.now + wait == plan.ask_again()
-  claim result.be32(24) is some(covered) and plan.now + covered == plan.until
-  claim (result[28] == 1) == plan.is_on
-  claim every i, change in plan.changes { is_written(change, plan.now, result, 29 + 4 * i) }
+  claim protocol.is_schedule(result, id, plan)
 
   var bytes = reply_prefix(id, status_ok)
   bytes.put_be16(u16(plan.changes.size))
@@ -138,10 +136,4 @@ pub fn encode_schedule(id: u32, plan: Schedule) -> List<u8> {
 
 fn state_byte(is_on: Bool) -> u8 {
   if is_on { 1 } else { 0 }
-}
-
-spec fn is_written(change: Change, now: Int, bytes: [u8], at: Int) -> Bool {
-  0 <= at <= bytes.size - 4
-    and (bytes[at] == 1) == change.is_on
-    and now + 65_536 * bytes[at + 1] + 256 * bytes[at + 2] + bytes[at + 3] == change.time
 }
