@@ -39,11 +39,19 @@ pub table Refusal | status: u8 {
 
 // Returns none if the datagram isn't a request in any version of this protocol.
 pub fn request_id(datagram: [u8]) -> u32? {
-  if datagram.size < prefix_size or not datagram.starts_with(request_magic) { return none }
+  claim (result is not none) == protocol.is_request(datagram)
+  claim if result is some(id) { id == protocol.id_of(datagram) }
+
+  if not (prefix_size <= datagram.size <= max_request_size) { return none }
+  if not datagram.starts_with(request_magic) { return none }
   datagram.be32(4)
 }
 
 pub fn decode_request(datagram: [u8]) -> Household fails Refusal {
+  claim succeeds == protocol.is_valid(datagram)
+  claim if succeeds { protocol.says_household(datagram, result) }
+  claim if fails Refusal(refusal) { protocol.has_fault(datagram, refusal.status) }
+
   if datagram.get(8) != version { fail :unknown_version }
   if datagram.size < min_request_size { fail :too_short }
 
@@ -75,6 +83,14 @@ fn read_household(edit fields: Cursor) -> Household {
 }
 
 fn read_rule(edit fields: Cursor) -> Rule {
+  claim succeeds == protocol.is_rule(old fields.rest, 0)
+  claim if succeeds {
+    protocol.says_rule(old fields.rest, 0, result) and fields.rest == (old fields.rest)[7..]
+  }
+
+  claim if fails Refusal(refusal) { refusal == :bad_rule and (old fields.rest).size > 0 }
+  claim if fails cursor.Error(_) { (old fields.rest).size < 7 }
+
   weekdays = Weekdays.of(fields.u8()) else fail Refusal.bad_rule
   start = read_mark(edit fields) else fail Refusal.bad_rule
   end = read_mark(edit fields) else fail Refusal.bad_rule
