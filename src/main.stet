@@ -7,11 +7,15 @@ import cli
 import net
 import serving
 import tasks
+import ./protocol
 import ./wire
 
 data Options is cli.Cli {
   listen: net.Address,  // where switches send their requests
 }
+
+// So the claims of handle_datagram cover all that the server sends.
+claim never uses Udp.reply except [handle_datagram]
 
 data Datagram { sender: net.Peer, bytes: List<u8> }
 
@@ -19,6 +23,34 @@ data Datagram { sender: net.Peer, bytes: List<u8> }
 fn answer(datagram: [u8], now: Int) -> List<u8>? {
   // A sender's address can be forged, so a larger reply could be used to flood someone else.
   claim if result is some(reply) { reply.size <= datagram.size }
+
+  // Every request is answered, and nothing else is.
+  claim (result is not none) == protocol.is_request(datagram)
+
+  // A valid one gets its household's plan for this time, with all the changes that fit.
+  claim if result is some(reply) and protocol.is_valid(datagram) {
+    wire.decode_request(datagram) returns household
+      and protocol.says_household(datagram, household)
+      and protocol.is_schedule(
+        reply,
+        protocol.id_of(datagram),
+        household.plan(now, (datagram.size - 29) / 4),
+      )
+  }
+
+  // Any other is told a fault that it really has.
+  claim if result is some(reply) and not protocol.is_valid(datagram) {
+    protocol.is_refusal(reply, protocol.id_of(datagram), reply[9])
+      and protocol.has_fault(datagram, reply[9])
+  }
+
+  // A switch has time to ask again before its schedule runs out.
+  claim if result is some(reply) and protocol.is_valid(datagram) {
+    reply.be32(20) is some(wait)
+      and reply.be32(24) is some(covered)
+      and 0 < wait < covered
+      and wait <= 86_400
+  }
 
   id = try wire.request_id(datagram)
   household = wire.decode_request(datagram) catch refusal {
@@ -33,7 +65,14 @@ fn handle_datagram(socket: net.Socket, datagram: Datagram) {
     to == datagram.sender and bytes.size <= datagram.bytes.size
   }
 
+  claim before Udp.reply(_, _, bytes) {
+    any Clock.now() returned now {
+      answer(datagram.bytes, now.seconds()) is some(reply) and reply == bytes
+    }
+  }
+
   claim Udp.reply.calls.size <= 1
+  claim if protocol.is_request(datagram.bytes) { Udp.reply called }
 
   reply = answer(datagram.bytes, Clock.now().seconds()) else return
 
