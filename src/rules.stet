@@ -22,7 +22,23 @@ const clock_noon = 12 * hour
 // "Sunrise until 01:00" runs past midnight, but "sunrise until 05:00" is for early summer mornings.
 const end_of_small_hours = 3 * hour
 
-fn Rule.starts_on(self, weekday: Weekday) -> Bool { ((@weekdays >> Int(weekday)) & 1) == 1 }
+fn Rule.starts_on(self, weekday: Weekday) -> Bool {
+  claim result == (@weekdays / bit_of(weekday) % 2 == 1)
+
+  ((@weekdays >> Int(weekday)) & 1) == 1
+}
+
+spec fn bit_of(weekday: Weekday) -> Int {
+  match weekday {
+    :monday => 0x01
+    :tuesday => 0x02
+    :wednesday => 0x04
+    :thursday => 0x08
+    :friday => 0x10
+    :saturday => 0x20
+    :sunday => 0x40
+  }
+}
 
 // This goes by the rule's wording, and never by the day's sunrise or sunset. Otherwise a sunset
 // just after the ending time would move that end to the next evening.
@@ -54,7 +70,7 @@ pub fn Rule.period(self, date: Date) -> Period {
     result.end == date.sunrise + shift
   }
 
-  claim if @start is :sunset(shift) { result.start == date.sunset + shift }
+  claim result.start == time_of(@start, date) and result.end == stated_end(self, date)
   claim result.start >= date.midnight - reach_before and result.end <= date.midnight + reach_after
 
   start = match @start {
@@ -71,6 +87,29 @@ pub fn Rule.period(self, date: Date) -> Period {
   }
 
   Period { start, end }
+}
+
+// When a mark falls on a date.
+spec fn time_of(mark: Mark, date: Date) -> Int {
+  match mark {
+    :clock(time) => date.midnight + time
+    :sunrise(shift) => date.sunrise + shift
+    :sunset(shift) => date.sunset + shift
+  }
+}
+
+// README.md's table of the rules that end on the next day, row by row.
+spec fn stated_end(rule: Rule, date: Date) -> Int {
+  next_midnight = date.midnight + 86_400
+  match (rule.start, rule.end) {
+    (:clock(start), :clock(end)) if end <= start => next_midnight + end
+    (:clock(start), :sunrise(shift)) if start >= 12 * 3600 => date.next_sunrise + shift
+    (:sunrise(_), :clock(end)) if end < 3 * 3600 => next_midnight + end
+    (:sunset(_), :clock(end)) if end < min(12 * 3600, date.mean_noon - date.midnight) =>
+      next_midnight + end
+    (:sunset(_), :sunrise(shift)) => date.next_sunrise + shift
+    else => time_of(rule.end, date)
+  }
 }
 
 // How far a date's periods can reach from the midnight that begins it.
