@@ -1,6 +1,6 @@
 // The dates on a switch's clock, each with its sunrise and sunset.
 import ./sun { Location }
-import ./units { day, hour }
+import ./units { day, eon, hour }
 
 pub type Weekday = monday | tuesday | wednesday | thursday | friday | saturday | sunday
 
@@ -17,13 +17,14 @@ pub type Date {
   pub readonly sunset: Int,
   pub readonly next_sunrise: Int,
 }
+  claim @midnight.abs() <= 2 * eon
   claim @midnight <= @mean_noon < @midnight + day
   claim @mean_noon - 13 * hour < @sunrise <= @sunset < @mean_noon + 13 * hour
   claim @mean_noon + 11 * hour < @next_sunrise < @mean_noon + 25 * hour
 
 // Returns each date from the one that has the time `first` to the one that has `last`.
 pub fn dates(location: Location, offset: ClockOffset, first: Int, last: Int) -> List<Date> {
-  require first <= last
+  require -eon <= first <= last <= eon
   claim result.size > 0 and result[0].midnight <= first < result[0].midnight + day
   claim result[result.size - 1].midnight <= last < result[result.size - 1].midnight + day
   claim every i, date in result {

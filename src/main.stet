@@ -8,6 +8,8 @@ import net
 import serving
 import tasks
 import ./protocol
+import ./sun
+import ./units { ClockTime }
 import ./wire
 
 data Options is cli.Cli {
@@ -20,7 +22,10 @@ claim never uses Udp.reply except [handle_datagram]
 data Datagram { sender: net.Peer, bytes: List<u8> }
 
 // Returns the reply to a datagram that arrives at the Unix time `now`, or none to stay silent.
-fn answer(datagram: [u8], now: Int) -> List<u8>? {
+fn answer(datagram: [u8], now: ClockTime) -> List<u8>? {
+  claim never panics except [sun.sundial_is_far_off]
+  claim terminates
+
   // A sender's address can be forged, so a larger reply could be used to flood someone else.
   claim if result is some(reply) { reply.size <= datagram.size }
 

@@ -89,6 +89,20 @@ test "any request gets a reply that fits, at any time" (now: Moment) {
   expect answer(request, now.seconds()) is some(reply) and reply.size <= request.size
 }
 
+test "the poles and the date line get a schedule, even at the ends of the clock's range" {
+  offset = each("fd30", "0348")
+  latitude = each("faa2b580", "00000000", "055d4a80")
+  longitude = each("f5456b00", "0aba9500")
+  now = each(-576_460_752_304, -1, 576_460_752_303)
+
+  // On the longest vacation, from 12 hours before sunset until 12 hours after sunrise.
+  request =
+    hex("44534b51 0000002a 01 01 {offset} {latitude} {longitude} ffffffff ff 7f 02fd30 0102d0")
+  expect answer(padded(request), now) is some(reply)
+    and reply[9] == 0
+    and reply.be64(12) == u64.wrap(now)
+}
+
 test "a request that's too short, or of another version, is refused" {
   with_server("2027-01-06T12:00:00Z", () => {
     expect send(padded(hex("44534b51 0000002a 01"), 63)) == hex("44534b52 0000002a 01 02")

@@ -1,4 +1,5 @@
 // Periods in which a light is on. All times are Unix times, in seconds.
+import ./units { eon }
 
 // It includes its start and not its end, so it's empty unless it ends after it starts.
 pub data Period { start: Int, end: Int }
@@ -14,9 +15,16 @@ pub spec fn are_separate(periods: [Period]) -> Bool {
   }
 }
 
+pub spec fn are_in_range(periods: [Period]) -> Bool {
+  every period in periods {
+    period.start.abs() <= 3 * eon and period.end.abs() <= 3 * eon
+  }
+}
+
 // Joins the periods that overlap or touch, and drops the empty ones.
 pub fn merge(periods: [Period]) -> List<Period> {
   claim are_separate(result)
+  claim if are_in_range(periods) { are_in_range(result) }
   claim every time: Int { is_lit(result, time) == is_lit(periods, time) }
 
   var sorted = copy periods, merged = List<Period>()

@@ -4,6 +4,7 @@ import ./periods { is_lit }
 import ./rules { Rule, want_light }
 import ./schedule { Schedule, horizon, state_at }
 import ./sun { Location }
+import ./units { ClockTime }
 import ./vacation { Vacation, matching_time }
 
 pub data Household {
@@ -14,13 +15,13 @@ pub data Household {
 }
 
 // Every date whose rules could affect a schedule that begins at `now`.
-fn Household.dates_around(self, now: Int) -> List<Date> {
+fn Household.dates_around(self, now: ClockTime) -> List<Date> {
   first = now - @vacation.reach() - rules.reach_after
   last = now + horizon + @vacation.reach() + rules.reach_before
   calendar.dates(@location, @offset, first, last)
 }
 
-pub fn Household.plan(self, now: Int, room: Size) -> Schedule {
+pub fn Household.plan(self, now: ClockTime, room: Size) -> Schedule {
   claim result.now == now and result.changes.size <= room
   claim result.until == now + horizon or result.changes.size == room
 

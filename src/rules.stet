@@ -1,6 +1,6 @@
 // A household's lighting rules, and the period that each one lights on a date.
 import ./calendar { Date, Weekday }
-import ./periods { Period, is_lit }
+import ./periods { Period, are_in_range, is_lit }
 import ./units { day, hour }
 
 // Seconds after midnight on the switch's clock.
@@ -128,6 +128,7 @@ pub spec fn want_light(rules: [Rule], dates: [Date], time: Int) -> Bool {
 // Returns the period of each rule on each of its dates. They may overlap or be empty.
 pub fn periods_on(rules: [Rule], dates: [Date]) -> List<Period> {
   claim every time: Int { is_lit(result, time) == want_light(rules, dates, time) }
+  claim are_in_range(result)
 
   var periods = List<Period>()
   for date in dates {

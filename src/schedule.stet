@@ -1,6 +1,6 @@
 // What a switch is told: its present state, its next changes and when to ask again.
 import ./periods { Period, are_separate, is_lit }
-import ./units { day }
+import ./units { ClockTime, day }
 
 // A switch that loses its network keeps working for this long, if its changes fit in a reply.
 pub const horizon = 7 * day
@@ -9,7 +9,7 @@ pub data Change { time: Int, is_on: Bool }
 
 // It covers the times from `now` up to `until`, and not `until` itself.
 pub type Schedule {
-  pub readonly now: Int,
+  pub readonly now: ClockTime,
   pub readonly is_on: Bool,
   pub readonly changes: List<Change>,
   pub readonly until: Int,
@@ -47,7 +47,7 @@ fn look_up(periods: [Period], time: Int) -> (Bool, Int?) {
 }
 
 // Lists the changes after `now`, up to the horizon or until there are `room` of them.
-pub fn upcoming(periods: [Period], now: Int, room: Size) -> Schedule {
+pub fn upcoming(periods: [Period], now: ClockTime, room: Size) -> Schedule {
   proved require are_separate(periods)
   claim result.now == now and result.changes.size <= room
 

@@ -1,5 +1,5 @@
 // Sunrise and sunset, from the Astronomical Almanac's short formulas for the sun's position.
-import ./units { day, hour, minute }
+import ./units { day, eon, hour, minute }
 
 // In millionths of a degree. North and east are positive.
 pub type Latitude = Int where -90_000_000 <= it <= 90_000_000
@@ -24,6 +24,8 @@ type Position { declination: F64, sundial_lead: F64 }
 fn radians(degrees: F64) -> F64 { degrees.floor_mod(360.0).to_radians() }
 
 fn position_at(time: Int) -> Position {
+  require time.abs() <= 3 * eon
+
   days = F64(time - formula_epoch) / F64(day)
   mean_longitude = 280.460 + 0.9856474 * days
   anomaly = radians(357.528 + 0.9856003 * days)
@@ -43,6 +45,7 @@ fn Location.solar_offset(self) -> Int { @longitude * day / 360_000_000 }
 // Returns the one time in the 24 hours from `start` when it's noon here by mean solar time. By a
 // clock, that's the same time all year.
 pub fn Location.mean_noon(self, start: Int) -> Int {
+  require start.abs() <= 2 * eon
   claim start <= result < start + day
 
   start + (12 * hour - @solar_offset() - start).floor_mod(day)
@@ -50,13 +53,19 @@ pub fn Location.mean_noon(self, start: Int) -> Int {
 
 // Returns when a sundial shows what mean solar time shows at `mean_time`.
 fn by_sundial(mean_time: Int) -> Int {
+  require mean_time.abs() <= 3 * eon
   claim (result - mean_time).abs() <= max_sundial_lead
 
   lead = position_at(mean_time).sundial_lead.round().to_int(-max_sundial_lead, max_sundial_lead)
-  mean_time - (lead else panic("a sundial is always close to mean solar time"))
+  mean_time - (lead else sundial_is_far_off())
 }
 
+// The prover can't follow sines, so a test shows that no date reaches this.
+fn sundial_is_far_off() -> never { panic("a sundial is always close to mean solar time") }
+
 fn Location.is_sun_up(self, time: Int) -> Bool {
+  require time.abs() <= 3 * eon
+
   Position { declination, sundial_lead } = position_at(time)
   sundial = F64((time + @solar_offset()).floor_mod(day)) + sundial_lead
   hour_angle = radians(sundial / F64(day) * 360.0 - 180.0)
@@ -69,6 +78,7 @@ fn Location.is_sun_up(self, time: Int) -> Bool {
 // Returns when the sun crosses the horizon between a solar noon and the midnight before or after
 // it. A search, unlike the usual closed formula, has no trouble near the poles.
 fn Location.crossing(self, noon: Int, midnight: Int) -> Int {
+  require noon.abs() <= 3 * eon, midnight.abs() <= 3 * eon
   claim min(noon, midnight) <= result <= max(noon, midnight)
 
   if not @is_sun_up(noon) { return noon }
@@ -89,6 +99,7 @@ fn Location.crossing(self, noon: Int, midnight: Int) -> Int {
 // If it stays up, it sets at solar midnight and rises in the same second. Real sunrises and sunsets
 // approach those times as such a season begins, so a schedule doesn't jump.
 pub fn Location.daylight(self, mean_noon: Int) -> Daylight {
+  require mean_noon.abs() <= 2 * eon
   claim mean_noon - 13 * hour < result.sunrise <= result.sunset < mean_noon + 13 * hour
   claim result.sunrise <= mean_noon + 30 * minute and result.sunset >= mean_noon - 30 * minute
 

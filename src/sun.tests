@@ -56,6 +56,15 @@ test "any place and date has a sunrise that's no earlier than the last sunset" (
   expect location.on(now.seconds()).sunset <= location.on(now.seconds() + day).sunrise
 }
 
+// This is the one run-time check that isn't proved to pass. It allows 30 minutes, and depends on
+// the time alone. The step falls on each season many times in a century, in which the curve hardly
+// moves.
+test "a sundial is within 20 minutes of mean solar time, in any year that the clock can show" {
+  for time in -578_000_000_000..578_000_000_000 by 53 * day {
+    expect position_at(time).sundial_lead.abs() < 20.0 * 60.0
+  }
+}
+
 // The closed sunrise equation, which shares no code or constants with the module. `sign` is -1 for
 // sunrise and 1 for sunset, and `days` counts from 1 January 2000.
 fn by_sunrise_equation(latitude: F64, longitude: F64, days: Int, sign: F64) -> F64 {

@@ -1,6 +1,7 @@
 // Moves each change a little, so that an empty house doesn't look as if it's on a timer.
 import random
-import ./periods { Period, are_separate, is_lit }
+import ./periods { Period, are_in_range, are_separate, is_lit }
+import ./units { eon }
 
 // Each change moves by up to `variation` seconds either way. It's 0 when the household is at home.
 pub data Vacation { seed: u32 = 0, variation: Variation = 0 }
@@ -16,7 +17,7 @@ pub fn Vacation.reach(self) -> Int { (1 + share) * @variation }
 // Moves a change that's `before` seconds after the last one, and `after` seconds before the next.
 // The draw depends on the change's own time and not on when the switch asks, so it's repeatable.
 fn Vacation.move(self, time: Int, before: Int, after: Int) -> Int {
-  proved require before >= 0 and after >= 0
+  proved require time.abs() <= 3 * eon and before >= 0 and after >= 0
   claim time - min(@variation, before / 3) <= result <= time + min(@variation, after / 3)
 
   earliest = time - min(@variation, before / share)
@@ -26,7 +27,7 @@ fn Vacation.move(self, time: Int, before: Int, after: Int) -> Int {
 }
 
 pub fn Vacation.vary(self, periods: [Period]) -> List<Period> {
-  proved require are_separate(periods)
+  proved require are_separate(periods) and are_in_range(periods)
 
   // No period is added, lost or joined to another, and none moves further than was asked.
   claim result.size == periods.size and are_separate(result)

@@ -133,6 +133,7 @@ pub fn encode_refusal(id: u32, refusal: Refusal) -> List<u8> {
 }
 
 pub fn encode_schedule(id: u32, plan: Schedule) -> List<u8> {
+  require plan.changes.size <= 65_535
   claim protocol.is_schedule(result, id, plan)
 
   var bytes = reply_prefix(id, status_ok)
