@@ -1,5 +1,5 @@
 // The dates on a switch's clock, each with its sunrise and sunset.
-import ./sun { Location }
+import ./sun { Daylight, Location }
 import ./units { day, eon, hour }
 
 pub type Weekday = monday | tuesday | wednesday | thursday | friday | saturday | sunday
@@ -22,6 +22,49 @@ pub type Date {
   claim @mean_noon - 13 * hour < @sunrise <= @sunset < @mean_noon + 13 * hour
   claim @mean_noon + 11 * hour < @next_sunrise < @mean_noon + 25 * hour
 
+// Dates are numbered from 1 January 1970. The calendar that claims speak of has this many on each
+// side of it, which is over an eon.
+pub const last_number = 13_000_000
+
+pub spec fn number_at(offset: ClockOffset, time: Int) -> Int { (time + offset).floor_div(86_400) }
+
+// A date depends on its number, and not on which others are listed with it.
+pub spec fn date_numbered(location: Location, offset: ClockOffset, number: Int) -> Date {
+  require -last_number <= number <= last_number
+  claim result.midnight == number * 86_400 - offset
+
+  midnight = number * 86_400 - offset
+  mean_noon = location.mean_noon(midnight)
+  Date {
+    weekday: weekday_numbered(number),
+    midnight,
+    mean_noon,
+    sunrise: daylight_around(location, mean_noon).sunrise,
+    sunset: daylight_around(location, mean_noon).sunset,
+    next_sunrise: daylight_around(location, mean_noon + 86_400).sunrise,
+  }
+}
+
+spec fn weekday_numbered(number: Int) -> Weekday {
+  match number.floor_mod(7) {
+    0 => :thursday
+    1 => :friday
+    2 => :saturday
+    3 => :sunday
+    4 => :monday
+    5 => :tuesday
+    else => :wednesday
+  }
+}
+
+// A spec needs a value even where `daylight` would panic, though no schedule is sent there.
+spec fn daylight_around(location: Location, mean_noon: Int) -> Daylight {
+  require -2 * eon <= mean_noon <= 2 * eon
+
+  if location.daylight(mean_noon) returns daylight { return daylight }
+  Daylight { sunrise: mean_noon, sunset: mean_noon }
+}
+
 // Returns each date from the one that has the time `first` to the one that has `last`.
 pub fn dates(location: Location, offset: ClockOffset, first: Int, last: Int) -> List<Date> {
   require -eon <= first <= last <= eon
@@ -29,6 +72,11 @@ pub fn dates(location: Location, offset: ClockOffset, first: Int, last: Int) -> 
   claim result[result.size - 1].midnight <= last < result[result.size - 1].midnight + day
   claim every i, date in result {
     date.midnight == result[0].midnight + i * day and (date.midnight + offset).floor_mod(day) == 0
+  }
+
+  claim result.size == number_at(offset, last) - number_at(offset, first) + 1
+  claim every i, date in result {
+    date == date_numbered(location, offset, number_at(offset, first) + i)
   }
 
   // Dates are numbered from 1 January 1970, which was a Thursday.

@@ -1,5 +1,5 @@
 // Works out a household's schedule from its rules.
-import ./calendar { ClockOffset, Date }
+import ./calendar { ClockOffset, Date, date_numbered, last_number }
 import ./periods { is_lit }
 import ./rules { Rule, want_light }
 import ./schedule { Schedule, horizon, state_at }
@@ -14,8 +14,19 @@ pub data Household {
   vacation: Vacation = Vacation {},
 }
 
+// Some rule has the light on at `time`, counting every date in the calendar.
+pub spec fn Household.wants_light(self, time: Int) -> Bool {
+  any number in -last_number..=last_number {
+    any rule in @rules { rule.lights(date_numbered(@location, @offset, number), time) }
+  }
+}
+
 // Every date whose rules could affect a schedule that begins at `now`.
 fn Household.dates_around(self, now: ClockTime) -> List<Date> {
+  claim every time in now - @vacation.reach() - 1..=now + horizon + @vacation.reach() {
+    want_light(@rules, result, time) == @wants_light(time)
+  }
+
   first = now - @vacation.reach() - rules.reach_after
   last = now + horizon + @vacation.reach() + rules.reach_before
   calendar.dates(@location, @offset, first, last)
@@ -28,23 +39,23 @@ pub fn Household.plan(self, now: ClockTime, room: Size) -> Schedule {
   // At home, the light is on exactly when some rule wants it on.
   claim if @vacation.variation == 0 {
     every time in now..result.until {
-      state_at(result.is_on, result.changes, time) == want_light(@rules, @dates_around(now), time)
+      state_at(result.is_on, result.changes, time) == @wants_light(time)
     }
   }
 
   // On vacation, it's as the rules want it at some time within the variation.
   claim every time in now..result.until {
     any near in time - @vacation.variation..=time + @vacation.variation {
-      state_at(result.is_on, result.changes, time) == want_light(@rules, @dates_around(now), near)
+      state_at(result.is_on, result.changes, time) == @wants_light(near)
     }
   }
 
   lit = periods.merge(rules.periods_on(@rules, @dates_around(now)))
   varied = @vacation.vary(lit)
-  prove every time: Int {
+  prove every time in now..now + horizon {
     near = matching_time(@vacation.variation, lit, varied, time)
     time - @vacation.variation <= near <= time + @vacation.variation
-      and is_lit(varied, time) == want_light(@rules, @dates_around(now), near)
+      and is_lit(varied, time) == @wants_light(near)
   }
 
   schedule.upcoming(varied, now, room)

@@ -119,10 +119,12 @@ pub const reach_after = 61 * hour
 // Some rule that starts on one of the dates has the light on at `time`.
 pub spec fn want_light(rules: [Rule], dates: [Date], time: Int) -> Bool {
   any date in dates {
-    any rule in rules {
-      rule.starts_on(date.weekday) and rule.period(date).start <= time < rule.period(date).end
-    }
+    any rule in rules { rule.lights(date, time) }
   }
+}
+
+pub spec fn Rule.lights(self, date: Date, time: Int) -> Bool {
+  @starts_on(date.weekday) and @period(date).start <= time < @period(date).end
 }
 
 // Returns the period of each rule on each of its dates. They may overlap or be empty.

@@ -48,6 +48,9 @@ pub fn Location.mean_noon(self, start: Int) -> Int {
   require start.abs() <= 2 * eon
   claim start <= result < start + day
 
+  // The sun takes four minutes to cross each degree.
+  claim (result + @longitude * 240 / 1_000_000).floor_mod(day) == 12 * hour
+
   start + (12 * hour - @solar_offset() - start).floor_mod(day)
 }
 
