@@ -17,7 +17,7 @@ pub type Date {
   pub readonly sunset: Int,
   pub readonly next_sunrise: Int,
 }
-  claim @midnight.abs() <= 2 * eon
+  claim -2 * eon <= @midnight <= 2 * eon
   claim @midnight <= @mean_noon < @midnight + day
   claim @mean_noon - 13 * hour < @sunrise <= @sunset < @mean_noon + 13 * hour
   claim @mean_noon + 11 * hour < @next_sunrise < @mean_noon + 25 * hour
@@ -61,9 +61,11 @@ spec fn weekday_numbered(number: Int) -> Weekday {
 spec fn daylight_around(location: Location, mean_noon: Int) -> Daylight {
   require -2 * eon <= mean_noon <= 2 * eon
 
-  if location.daylight(mean_noon) returns daylight { return daylight }
-  Daylight { sunrise: mean_noon, sunset: mean_noon }
+  try_daylight(location, mean_noon) else Daylight { sunrise: mean_noon, sunset: mean_noon }
 }
+
+// To the prover, an optional result is none if the call doesn't return.
+fn try_daylight(location: Location, mean_noon: Int) -> Daylight? { location.daylight(mean_noon) }
 
 // Returns each date from the one that has the time `first` to the one that has `last`.
 pub fn dates(location: Location, offset: ClockOffset, first: Int, last: Int) -> List<Date> {

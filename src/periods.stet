@@ -8,6 +8,10 @@ pub spec fn is_lit(periods: [Period], time: Int) -> Bool {
   any period in periods { period.start <= time < period.end }
 }
 
+pub spec fn is_edge(periods: [Period], time: Int) -> Bool {
+  is_lit(periods, time) != is_lit(periods, time - 1)
+}
+
 // The periods are in time order, none is empty, and there's a gap between any two.
 pub spec fn are_separate(periods: [Period]) -> Bool {
   (every period in periods { period.start < period.end }) and every i in 0..periods.size {
@@ -17,7 +21,7 @@ pub spec fn are_separate(periods: [Period]) -> Bool {
 
 pub spec fn are_in_range(periods: [Period]) -> Bool {
   every period in periods {
-    period.start.abs() <= 3 * eon and period.end.abs() <= 3 * eon
+    -3 * eon <= period.start <= 3 * eon and -3 * eon <= period.end <= 3 * eon
   }
 }
 

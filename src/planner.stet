@@ -1,10 +1,12 @@
 // Works out a household's schedule from its rules.
+part promises, proofs/planner
+
 import ./calendar { ClockOffset, Date, date_numbered, last_number }
-import ./periods { is_lit }
+import ./periods { Period, are_separate, is_edge, is_lit }
 import ./rules { Rule, want_light }
-import ./schedule { Schedule, horizon, state_at }
+import ./schedule { Change, Schedule, horizon, state_at }
 import ./sun { Location }
-import ./units { ClockTime }
+import ./units { ClockTime, eon }
 import ./vacation { Vacation, matching_time }
 
 pub data Household {
@@ -12,13 +14,6 @@ pub data Household {
   offset: ClockOffset,
   rules: List<Rule>,
   vacation: Vacation = Vacation {},
-}
-
-// Some rule has the light on at `time`, counting every date in the calendar.
-pub spec fn Household.wants_light(self, time: Int) -> Bool {
-  any number in -last_number..=last_number {
-    any rule in @rules { rule.lights(date_numbered(@location, @offset, number), time) }
-  }
 }
 
 // Every date whose rules could affect a schedule that begins at `now`.
@@ -35,6 +30,8 @@ fn Household.dates_around(self, now: ClockTime) -> List<Date> {
 pub fn Household.plan(self, now: ClockTime, room: Size) -> Schedule {
   claim result.now == now and result.changes.size <= room
   claim result.until == now + horizon or result.changes.size == room
+
+  claim @is_served_by(result)
 
   // At home, the light is on exactly when some rule wants it on.
   claim if @vacation.variation == 0 {
@@ -58,5 +55,6 @@ pub fn Household.plan(self, now: ClockTime, room: Size) -> Schedule {
       and is_lit(varied, time) == @wants_light(near)
   }
 
+  proof varied_as_promised(self, now, lit, varied)
   schedule.upcoming(varied, now, room)
 }

@@ -1,5 +1,5 @@
 // What a switch is told: its present state, its next changes and when to ask again.
-import ./periods { Period, are_separate, is_lit }
+import ./periods { Period, are_separate, is_edge, is_lit }
 import ./units { ClockTime, day }
 
 // A switch that loses its network keeps working for this long, if its changes fit in a reply.
@@ -54,6 +54,17 @@ pub fn upcoming(periods: [Period], now: ClockTime, room: Size) -> Schedule {
   // A switch that obeys the schedule is on exactly during the periods.
   claim every time in now..result.until {
     state_at(result.is_on, result.changes, time) == is_lit(periods, time)
+  }
+
+  // Its changes are the periods' starts and ends.
+  claim every change in result.changes {
+    is_edge(periods, change.time) and change.is_on == is_lit(periods, change.time)
+  }
+
+  claim every time in now + 1..result.until {
+    if is_edge(periods, time) {
+      any change in result.changes { change.time == time }
+    }
   }
 
   // It ends early only at a change that doesn't fit.

@@ -14,16 +14,32 @@ const share = 3
 // How far away another change can be, and still affect what happens at some time.
 pub fn Vacation.reach(self) -> Int { (1 + share) * @variation }
 
-// Moves a change that's `before` seconds after the last one, and `after` seconds before the next.
 // The draw depends on the change's own time and not on when the switch asks, so it's repeatable.
+fn Vacation.draw(self, time: Int, choices: Int) -> Int {
+  require choices >= 1
+  claim 0 <= result < choices
+
+  var rng = random.stream(@seed, time)
+  rng.below(choices)
+}
+
+// Where a change goes, if it's `before` seconds after the last one and `after` before the next.
+pub spec fn Vacation.destination(self, time: Int, before: Int, after: Int) -> Int {
+  require -3 * eon <= time <= 3 * eon, before >= 0, after >= 0
+  claim time - min(@variation, before / 3) <= result <= time + min(@variation, after / 3)
+
+  back = min(@variation, before / 3)
+  forward = min(@variation, after / 3)
+  time - back + @draw(time, back + forward + 1)
+}
+
 fn Vacation.move(self, time: Int, before: Int, after: Int) -> Int {
   proved require time.abs() <= 3 * eon and before >= 0 and after >= 0
-  claim time - min(@variation, before / 3) <= result <= time + min(@variation, after / 3)
+  claim result == @destination(time, before, after)
 
   earliest = time - min(@variation, before / share)
   latest = time + min(@variation, after / share)
-  var rng = random.stream(@seed, time)
-  earliest + rng.below(latest - earliest + 1)
+  earliest + @draw(time, latest - earliest + 1)
 }
 
 pub fn Vacation.vary(self, periods: [Period]) -> List<Period> {
@@ -32,6 +48,7 @@ pub fn Vacation.vary(self, periods: [Period]) -> List<Period> {
   // No period is added, lost or joined to another, and none moves further than was asked.
   claim result.size == periods.size and are_separate(result)
   claim are_within(@variation, periods, result)
+  claim @moves(periods, result)
 
   ample = share * @variation
   List.filled_by(periods.size, i => {
@@ -43,6 +60,27 @@ pub fn Vacation.vary(self, periods: [Period]) -> List<Period> {
       end: @move(end, before: end - start, after: gap_after),
     }
   })
+}
+
+// Each start and end has gone to its destination. Beyond three variations, a neighbor has no
+// effect.
+pub spec fn Vacation.moves(self, periods: [Period], varied: [Period]) -> Bool {
+  are_separate(periods)
+    and are_in_range(periods)
+    and varied.size == periods.size
+    and every i, period in periods {
+      far = 3 * @variation
+      length = min(far, period.end - period.start)
+      gap_before = if i > 0 { min(far, period.start - periods[i - 1].end) } else { far }
+      gap_after = if i + 1 < periods.size {
+        min(far, periods[i + 1].start - period.end)
+      } else {
+        far
+      }
+
+      varied[i].start == @destination(period.start, gap_before, length)
+        and varied[i].end == @destination(period.end, length, gap_after)
+    }
 }
 
 pub spec fn are_within(limit: Int, periods: [Period], varied: [Period]) -> Bool {

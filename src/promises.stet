@@ -1,0 +1,98 @@
+// What a household's light should do at any time, whenever its switch asks. Nothing here runs.
+part of planner
+
+// ## What the rules want
+
+// Some rule has the light on at `time`, counting every date in the calendar.
+pub spec fn Household.wants_light(self, time: Int) -> Bool {
+  any number in -last_number..=last_number {
+    any rule in @rules { rule.lights(date_numbered(@location, @offset, number), time) }
+  }
+}
+
+pub spec fn Household.wants_change(self, time: Int) -> Bool {
+  @wants_light(time) != @wants_light(time - 1)
+}
+
+// The last change before `time`, or `earliest` if there's none since then.
+spec fn Household.change_before(self, time: Int, earliest: Int) -> Int {
+  require earliest <= time
+  decreases time - earliest
+  claim earliest <= result <= time
+  claim result == earliest or (result < time and @wants_change(result))
+  claim every between in result + 1..time { not @wants_change(between) }
+
+  if time - 1 <= earliest { return earliest }
+  if @wants_change(time - 1) { time - 1 } else { @change_before(time - 1, earliest) }
+}
+
+// The first change after `time`, or `latest` if there's none until then.
+spec fn Household.change_after(self, time: Int, latest: Int) -> Int {
+  require time <= latest
+  decreases latest - time
+  claim time <= result <= latest
+  claim result == latest or (result > time and @wants_change(result))
+  claim every between in time + 1..result { not @wants_change(between) }
+
+  if time + 1 >= latest { return latest }
+  if @wants_change(time + 1) { time + 1 } else { @change_after(time + 1, latest) }
+}
+
+// ## What a vacation makes of that
+
+// When the light makes the change that the rules want at `time`.
+pub spec fn Household.moved(self, time: Int) -> Int {
+  require -2 * eon <= time <= 2 * eon
+  claim time - @vacation.variation <= result <= time + @vacation.variation
+
+  far = 3 * @vacation.variation
+  @vacation.destination(
+    time,
+    time - @change_before(time, time - far),
+    @change_after(time, time + far) - time,
+  )
+}
+
+// No two changes meet or swap. A period or a gap keeps at least a third of its length.
+pub proof fn changes_keep_their_order(home: Household, first: Int, second: Int) {
+  require -eon <= first < second <= eon, home.wants_change(first), home.wants_change(second)
+  claim 3 * (home.moved(second) - home.moved(first)) >= second - first
+}
+
+// The light is as the rules want it, unless a change has been moved across `time`.
+pub spec fn Household.has_light(self, time: Int) -> Bool {
+  require -eon <= time <= eon
+
+  @wants_light(time) != any wanted in time - @vacation.variation..=time + @vacation.variation {
+    @wants_change(wanted) and (wanted <= time) != (@moved(wanted) <= time)
+  }
+}
+
+// ## What a schedule says
+
+// A switch that obeys the plan has the light as above, and the plan's changes are exactly the
+// wanted ones, each at the time that it's moved to.
+pub spec fn Household.is_served_by(self, plan: Schedule) -> Bool {
+  variation = @vacation.variation
+  obeys = every time in plan.now..plan.until {
+    state_at(plan.is_on, plan.changes, time) == @has_light(time)
+  }
+
+  adds_none = every change in plan.changes {
+    any wanted in change.time - variation..=change.time + variation {
+      @wants_change(wanted)
+        and change.time == @moved(wanted)
+        and change.is_on == @wants_light(wanted)
+    }
+  }
+
+  drops_none = every wanted in plan.now - variation..plan.until + variation {
+    if @wants_change(wanted) and plan.now < @moved(wanted) < plan.until {
+      any change in plan.changes {
+        change.time == @moved(wanted) and change.is_on == @wants_light(wanted)
+      }
+    }
+  }
+
+  obeys and adds_none and drops_none
+}

@@ -1,0 +1,160 @@
+// Why varying the periods of a few dates gives what promises.stet says of the whole calendar.
+part of planner
+
+// The periods are what the rules want, as far as a vacation can see from a schedule made at `now`.
+spec fn Household.is_described_by(self, now: Int, lit: [Period]) -> Bool {
+  are_separate(lit)
+    and every time in now - 4 * @vacation.variation - 1..=now + horizon + 4 * @vacation.variation {
+      is_lit(lit, time) == @wants_light(time)
+    }
+}
+
+// A change at `time` could be moved into a schedule made at `now`, or across its start.
+spec fn Household.is_near(self, now: Int, time: Int) -> Bool {
+  now - @vacation.variation <= time <= now + horizon + @vacation.variation
+}
+
+proof fn edges_are_ends(periods: [Period], time: Int) {
+  require are_separate(periods)
+  claim is_edge(periods, time)
+    == any period in periods { period.start == time or period.end == time }
+  claim every period in periods {
+    if period.start == time { is_lit(periods, time) }
+  }
+
+  claim every period in periods {
+    if period.end == time { not is_lit(periods, time) }
+  }
+}
+
+proof fn start_is_moved(home: Household, now: ClockTime, lit: [Period], varied: [Period], i: Int) {
+  require home.is_described_by(now, lit), home.vacation.moves(lit, varied)
+  require 0 <= i < lit.size, home.is_near(now, lit[i].start)
+  claim home.wants_change(lit[i].start) and home.wants_light(lit[i].start)
+  claim home.moved(lit[i].start) == varied[i].start
+
+  time = lit[i].start
+  far = 3 * home.vacation.variation
+  before = if i > 0 { max(time - far, lit[i - 1].end) } else { time - far }
+  after = min(time + far, lit[i].end)
+  neighbors(home, now, lit, time, before, after)
+}
+
+proof fn end_is_moved(home: Household, now: ClockTime, lit: [Period], varied: [Period], i: Int) {
+  require home.is_described_by(now, lit), home.vacation.moves(lit, varied)
+  require 0 <= i < lit.size, home.is_near(now, lit[i].end)
+  claim home.wants_change(lit[i].end) and not home.wants_light(lit[i].end)
+  claim home.moved(lit[i].end) == varied[i].end
+
+  time = lit[i].end
+  far = 3 * home.vacation.variation
+  before = max(time - far, lit[i].start)
+  after = if i + 1 < lit.size { min(time + far, lit[i + 1].start) } else { time + far }
+  neighbors(home, now, lit, time, before, after)
+}
+
+proof fn neighbors(
+  home: Household,
+  now: ClockTime,
+  lit: [Period],
+  time: Int,
+  before: Int,
+  after: Int,
+) {
+  require home.is_described_by(now, lit), home.is_near(now, time)
+  require time - 3 * home.vacation.variation
+    <= before
+    <= time
+    <= after
+    <= time + 3 * home.vacation.variation
+  require before == time - 3 * home.vacation.variation or (before < time and is_edge(lit, before))
+  require after == time + 3 * home.vacation.variation or (after > time and is_edge(lit, after))
+  require every between in before + 1..time { not is_edge(lit, between) }
+  require every between in time + 1..after { not is_edge(lit, between) }
+  claim home.moved(time) == home.vacation.destination(time, time - before, after - time)
+
+  far = 3 * home.vacation.variation
+  prove home.change_before(time, time - far) == before
+  prove home.change_after(time, time + far) == after
+}
+
+// No change reaches the time that its neighbor had, or the time that it has now.
+spec fn stay_apart(lit: [Period], varied: [Period]) -> Bool {
+  are_separate(lit)
+    and are_separate(varied)
+    and varied.size == lit.size
+    and (every i in 0..lit.size {
+      varied[i].start < lit[i].end and lit[i].start < varied[i].end
+    })
+    and every i in 0..lit.size {
+      every j in 0..i {
+        varied[j].end < lit[i].start and lit[j].end < varied[i].start
+      }
+    }
+}
+
+proof fn crossing_flips(lit: [Period], varied: [Period], time: Int) {
+  require stay_apart(lit, varied)
+  claim (is_lit(varied, time) != is_lit(lit, time)) == any i in 0..lit.size {
+    (lit[i].start <= time) != (varied[i].start <= time)
+      or (lit[i].end <= time) != (varied[i].end <= time)
+  }
+}
+
+proof fn varied_as_promised(home: Household, now: ClockTime, lit: [Period], varied: [Period]) {
+  require home.is_described_by(now, lit), home.vacation.moves(lit, varied), are_separate(varied)
+  claim every time in now..now + horizon { is_lit(varied, time) == home.has_light(time) } by {
+    crossing_flips(lit, varied, time)
+  }
+
+  claim every time in now..now + horizon {
+    if is_edge(varied, time) {
+      any wanted in time - home.vacation.variation..=time + home.vacation.variation {
+        home.wants_change(wanted)
+          and time == home.moved(wanted)
+          and is_lit(varied, time) == home.wants_light(wanted)
+      }
+    }
+  } by {
+    edges_are_ends(varied, time)
+  }
+
+  claim every wanted in now - home.vacation.variation..now + horizon + home.vacation.variation {
+    if home.wants_change(wanted) {
+      is_edge(varied, home.moved(wanted))
+        and is_lit(varied, home.moved(wanted)) == home.wants_light(wanted)
+    }
+  } by {
+    edges_are_ends(lit, wanted)
+    edges_are_ends(varied, home.moved(wanted))
+  }
+
+  prove stay_apart(lit, varied)
+  prove every i in 0..lit.size {
+    if home.is_near(now, lit[i].start) {
+      home.wants_change(lit[i].start)
+        and home.wants_light(lit[i].start)
+        and home.moved(lit[i].start) == varied[i].start
+    }
+  } by {
+    start_is_moved(home, now, lit, varied, i)
+  }
+
+  prove every i in 0..lit.size {
+    if home.is_near(now, lit[i].end) {
+      home.wants_change(lit[i].end)
+        and not home.wants_light(lit[i].end)
+        and home.moved(lit[i].end) == varied[i].end
+    }
+  } by {
+    end_is_moved(home, now, lit, varied, i)
+  }
+
+  prove every time in now - home.vacation.variation..=now + horizon + home.vacation.variation {
+    if home.wants_change(time) {
+      any period in lit { period.start == time or period.end == time }
+    }
+  } by {
+    edges_are_ends(lit, time)
+  }
+}
