@@ -96,3 +96,16 @@ pub spec fn Household.is_served_by(self, plan: Schedule) -> Bool {
 
   obeys and adds_none and drops_none
 }
+
+// Where two of a household's schedules overlap, they have the same states and the same changes,
+// whenever they were asked for and however much room they had.
+pub proof fn asking_again_changes_nothing(home: Household, one: Schedule, other: Schedule) {
+  require home.is_served_by(one), home.is_served_by(other)
+  claim every time in max(one.now, other.now)..min(one.until, other.until) {
+    state_at(one.is_on, one.changes, time) == state_at(other.is_on, other.changes, time)
+  }
+
+  claim every change in one.changes {
+    if other.now < change.time < other.until { other.changes.has(change) }
+  }
+}
