@@ -1,6 +1,6 @@
 // The dates on a switch's clock, each with its sunrise and sunset.
 import ./sun { Daylight, Location }
-import ./units { day, eon, hour }
+import ./units { day, eon, hour, minute }
 
 pub type Weekday = monday | tuesday | wednesday | thursday | friday | saturday | sunday
 
@@ -20,6 +20,7 @@ pub type Date {
   claim -2 * eon <= @midnight <= 2 * eon
   claim @midnight <= @mean_noon < @midnight + day
   claim @mean_noon - 13 * hour < @sunrise <= @sunset < @mean_noon + 13 * hour
+  claim @sunset >= @mean_noon - 30 * minute
   claim @mean_noon + 11 * hour < @next_sunrise < @mean_noon + 25 * hour
 
 // Dates are numbered from 1 January 1970. The calendar that claims speak of has this many on each

@@ -6,7 +6,7 @@ import ./periods { Period, are_separate, is_edge, is_lit }
 import ./rules { Rule, want_light }
 import ./schedule { Change, Schedule, horizon, state_at }
 import ./sun { Location }
-import ./units { ClockTime, eon }
+import ./units { ClockTime, eon, hour }
 import ./vacation { Vacation, matching_time }
 
 pub data Household {

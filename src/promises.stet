@@ -3,11 +3,15 @@ part of planner
 
 // ## What the rules want
 
-// Some rule has the light on at `time`, counting every date in the calendar.
-pub spec fn Household.wants_light(self, time: Int) -> Bool {
+// The rule has the light on at `time`, counting every date in the calendar.
+pub spec fn Household.is_lit_by(self, rule: Rule, time: Int) -> Bool {
   any number in -last_number..=last_number {
-    any rule in @rules { rule.lights(date_numbered(@location, @offset, number), time) }
+    rule.lights(date_numbered(@location, @offset, number), time)
   }
+}
+
+pub spec fn Household.wants_light(self, time: Int) -> Bool {
+  any rule in @rules { @is_lit_by(rule, time) }
 }
 
 pub spec fn Household.wants_change(self, time: Int) -> Bool {
@@ -107,5 +111,45 @@ pub proof fn asking_again_changes_nothing(home: Household, one: Schedule, other:
 
   claim every change in one.changes {
     if other.now < change.time < other.until { other.changes.has(change) }
+  }
+}
+
+// When a rule from sunset until the clock time `end` is over, if it starts on that date. Only a
+// time in the morning, by both the clock and the mean sun, is on the next day.
+spec fn Household.ending_time(self, end: Int, number: Int) -> Int {
+  require -last_number <= number <= last_number
+
+  date = date_numbered(@location, @offset, number)
+  is_morning = end < 12 * hour and date.midnight + end < date.mean_noon
+  date.midnight + end + if is_morning { 24 * hour } else { 0 }
+}
+
+// Such a rule leaves the light off from its ending time until the next date's sunset, however late
+// the sun set. Only another rule, or a vacation's variation, can have it on in between.
+pub proof fn late_sunset_leaves_the_night_dark(
+  home: Household,
+  plan: Schedule,
+  rule: Rule,
+  number: Int,
+  time: Int,
+) {
+  require home.is_served_by(plan), -last_number <= number < last_number
+  require plan.now <= time < plan.until, state_at(plan.is_on, plan.changes, time)
+  claim if rule.start is :sunset(shift) and rule.end is :clock(end) {
+    variation = home.vacation.variation
+    next_start = date_numbered(home.location, home.offset, number + 1).sunset + shift
+    if home.ending_time(end, number) + variation <= time < next_start - variation {
+      any other in home.rules {
+        other != rule
+          and any near in time - variation..=time + variation { home.is_lit_by(other, near) }
+      }
+    }
+  }
+
+  light_was_wanted(home, time)
+  if range_list(time - home.vacation.variation, time + home.vacation.variation + 1)
+        .first_where(near => home.wants_light(near))
+      is some(near) {
+    unlit_until_sunset(home, rule, number, near)
   }
 }

@@ -158,3 +158,37 @@ proof fn varied_as_promised(home: Household, now: ClockTime, lit: [Period], vari
     edges_are_ends(lit, time)
   }
 }
+
+// Only a change within the variation can make the light differ from what the rules want.
+proof fn light_was_wanted(home: Household, time: Int) {
+  require -eon <= time <= eon, home.has_light(time)
+  claim any near in time - home.vacation.variation..=time + home.vacation.variation {
+    home.wants_light(near)
+  }
+}
+
+// Mean noon is at the same time by the clock on every date.
+proof fn noons_are_a_day_apart(home: Household, one: Int, other: Int) {
+  require -last_number <= one <= last_number, -last_number <= other <= last_number
+  claim date_numbered(home.location, home.offset, other).mean_noon
+    == date_numbered(home.location, home.offset, one).mean_noon + (other - one) * 86_400
+}
+
+// Earlier dates' periods have ended by `time`, and later ones haven't begun.
+proof fn unlit_until_sunset(home: Household, rule: Rule, number: Int, time: Int) {
+  require -last_number <= number < last_number
+  claim if rule.start is :sunset(shift) and rule.end is :clock(end) {
+    if home.ending_time(end, number)
+        <= time
+        < date_numbered(home.location, home.offset, number + 1).sunset + shift {
+      not home.is_lit_by(rule, time)
+    }
+  }
+
+  prove every other in -last_number..=last_number {
+    date_numbered(home.location, home.offset, other).mean_noon
+      == date_numbered(home.location, home.offset, number).mean_noon + (other - number) * 86_400
+  } by {
+    noons_are_a_day_apart(home, number, other)
+  }
+}
