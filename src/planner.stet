@@ -30,8 +30,10 @@ fn Household.dates_around(self, now: ClockTime) -> List<Date> {
 pub fn Household.plan(self, now: ClockTime, room: Size) -> Schedule {
   claim result.now == now and result.changes.size <= room
   claim result.until == now + horizon or result.changes.size == room
-
   claim @is_served_by(result)
+
+  // It ends early only at a change that doesn't fit.
+  claim if result.until < now + horizon { @has_light(result.until) != @has_light(result.until - 1) }
 
   // At home, the light is on exactly when some rule wants it on.
   claim if @vacation.variation == 0 {

@@ -84,12 +84,18 @@ fn Location.crossing(self, noon: Int, midnight: Int) -> Int {
   require noon.abs() <= 3 * eon, midnight.abs() <= 3 * eon
   claim min(noon, midnight) <= result <= max(noon, midnight)
 
+  // If the sun does cross, this is a second of daylight that's next to one of darkness.
+  claim if @is_sun_up(noon) and not @is_sun_up(midnight) {
+    @is_sun_up(result) and not @is_sun_up(result + (midnight - noon).sign())
+  }
+
   if not @is_sun_up(noon) { return noon }
   if @is_sun_up(midnight) { return midnight }
 
   var light = noon, dark = midnight
   while (light - dark).abs() > 1 {
     invariant min(noon, midnight) <= min(light, dark) and max(light, dark) <= max(noon, midnight)
+    invariant @is_sun_up(light) and not @is_sun_up(dark) and (light < dark) == (noon < midnight)
 
     middle = light + (dark - light) / 2
     if @is_sun_up(middle) { light = middle } else { dark = middle }
@@ -105,6 +111,30 @@ pub fn Location.daylight(self, mean_noon: Int) -> Daylight {
   require mean_noon.abs() <= 2 * eon
   claim mean_noon - 13 * hour < result.sunrise <= result.sunset < mean_noon + 13 * hour
   claim result.sunrise <= mean_noon + 30 * minute and result.sunset >= mean_noon - 30 * minute
+
+  // In polar night, both are at solar noon.
+  claim if not @is_sun_up(by_sundial(mean_noon)) {
+    result.sunrise == by_sundial(mean_noon) and result.sunset == by_sundial(mean_noon)
+  }
+
+  // Otherwise each is where the sun crosses the horizon, or at a solar midnight when it's still up.
+  claim if @is_sun_up(by_sundial(mean_noon)) {
+    midnight = by_sundial(mean_noon - 12 * hour)
+    if @is_sun_up(midnight) {
+      result.sunrise == midnight
+    } else {
+      @is_sun_up(result.sunrise) and not @is_sun_up(result.sunrise - 1)
+    }
+  }
+
+  claim if @is_sun_up(by_sundial(mean_noon)) {
+    midnight = by_sundial(mean_noon + 12 * hour)
+    if @is_sun_up(midnight) {
+      result.sunset == midnight
+    } else {
+      @is_sun_up(result.sunset) and not @is_sun_up(result.sunset + 1)
+    }
+  }
 
   noon = by_sundial(mean_noon)
   Daylight {
