@@ -7,7 +7,7 @@ import ./rules { Rule, want_light }
 import ./schedule { Change, Schedule, horizon, state_at }
 import ./sun { Location }
 import ./units { ClockTime, eon, hour }
-import ./vacation { Vacation, matching_time }
+import ./vacation { Vacation }
 
 pub data Household {
   location: Location,
@@ -51,11 +51,6 @@ pub fn Household.plan(self, now: ClockTime, room: Size) -> Schedule {
 
   lit = periods.merge(rules.periods_on(@rules, @dates_around(now)))
   varied = @vacation.vary(lit)
-  prove every time in now..now + horizon {
-    near = matching_time(@vacation.variation, lit, varied, time)
-    time - @vacation.variation <= near <= time + @vacation.variation
-      and is_lit(varied, time) == @wants_light(near)
-  }
 
   proof varied_as_promised(self, now, lit, varied)
   schedule.upcoming(varied, now, room)

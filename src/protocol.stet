@@ -129,7 +129,7 @@ spec fn is_state(byte: u8, is_on: Bool) -> Bool {
   byte == if is_on { 1 } else { 0 }
 }
 
-spec fn is_change_at(reply: [u8], at: Int, now: Int, change: Change) -> Bool {
+pub spec fn is_change_at(reply: [u8], at: Int, now: Int, change: Change) -> Bool {
   0 <= at <= reply.size - 4
     and is_state(reply[at], change.is_on)
     and now + 65_536 * reply[at + 1] + 256 * reply[at + 2] + reply[at + 3] == change.time

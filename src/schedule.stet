@@ -77,6 +77,7 @@ pub fn upcoming(periods: [Period], now: ClockTime, room: Size) -> Schedule {
   end = now + horizon
   var changes = List<Change>(), until = min(first else end, end)
   while until < end and changes.size < room {
+    // The changes so far are right up to the next one.
     invariant every time in now..until { state_at(is_on, changes, time) == is_lit(periods, time) }
     invariant if until < end { is_lit(periods, until) != is_lit(periods, until - 1) }
 

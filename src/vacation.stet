@@ -1,6 +1,6 @@
 // Moves each change a little, so that an empty house doesn't look as if it's on a timer.
 import random
-import ./periods { Period, are_in_range, are_separate, is_lit }
+import ./periods { Period, are_in_range, are_separate }
 import ./units { eon }
 
 // Each change moves by up to `variation` seconds either way. It's 0 when the household is at home.
@@ -87,18 +87,4 @@ pub spec fn are_within(limit: Int, periods: [Period], varied: [Period]) -> Bool 
   varied.size == periods.size and every i, period in periods {
     (varied[i].start - period.start).abs() <= limit and (varied[i].end - period.end).abs() <= limit
   }
-}
-
-// Returns a time within `limit` of `time`, at which the plain periods are as the varied ones are.
-pub spec fn matching_time(limit: Int, periods: [Period], varied: [Period], time: Int) -> Int {
-  require limit >= 0, are_separate(periods), are_within(limit, periods, varied)
-  claim time - limit <= result <= time + limit
-  claim is_lit(periods, result) == is_lit(varied, time)
-
-  if varied.find_where(period => period.start <= time < period.end) is some(i) {
-    return max(periods[i].start, min(time, periods[i].end - 1))
-  }
-
-  i = periods.find_where(period => period.start <= time < period.end) else return time
-  if time < varied[i].start { periods[i].start - 1 } else { periods[i].end }
 }

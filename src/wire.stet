@@ -142,7 +142,14 @@ pub fn encode_schedule(id: u32, plan: Schedule) -> List<u8> {
   bytes.put_be32(u32(plan.ask_again() - plan.now))
   bytes.put_be32(u32(plan.until - plan.now))
   bytes.push(state_byte(plan.is_on))
-  for change in plan.changes {
+  spec header = bytes
+  for at, change in plan.changes {
+    // Each change takes four more bytes, and leaves those before it alone.
+    invariant bytes.size == 29 + 4 * at and bytes[..29] == header
+    invariant every i in 0..at {
+      protocol.is_change_at(bytes, 29 + 4 * i, plan.now, plan.changes[i])
+    }
+
     // A week's seconds fit in three bytes.
     bytes.push(state_byte(change.is_on))
     bytes.extend(u32(change.time - plan.now).be_bytes()[1..])

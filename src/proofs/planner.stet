@@ -53,6 +53,7 @@ proof fn end_is_moved(home: Household, now: ClockTime, lit: [Period], varied: [P
   neighbors(home, now, lit, time, before, after)
 }
 
+// A change is moved according to the edges beside it, or to the limits of its reach.
 proof fn neighbors(
   home: Household,
   now: ClockTime,
@@ -74,8 +75,10 @@ proof fn neighbors(
   claim home.moved(time) == home.vacation.destination(time, time - before, after - time)
 
   far = 3 * home.vacation.variation
+
+  // The search through the calendar stops where the list says, on each side.
   prove home.change_before(time, time - far) == before
-  prove home.change_after(time, time + far) == after
+    and home.change_after(time, time + far) == after
 }
 
 // No change reaches the time that its neighbor had, or the time that it has now.
@@ -93,6 +96,7 @@ spec fn stay_apart(lit: [Period], varied: [Period]) -> Bool {
     }
 }
 
+// Varying changes the state at a time exactly if it moves a start or an end across that time.
 proof fn crossing_flips(lit: [Period], varied: [Period], time: Int) {
   require stay_apart(lit, varied)
   claim (is_lit(varied, time) != is_lit(lit, time)) == any i in 0..lit.size {
@@ -101,6 +105,7 @@ proof fn crossing_flips(lit: [Period], varied: [Period], time: Int) {
   }
 }
 
+// These are the three parts of `is_served_by`, for the varied periods.
 proof fn varied_as_promised(home: Household, now: ClockTime, lit: [Period], varied: [Period]) {
   require home.is_described_by(now, lit), home.vacation.moves(lit, varied), are_separate(varied)
   claim every time in now..now + horizon { is_lit(varied, time) == home.has_light(time) } by {
@@ -115,8 +120,6 @@ proof fn varied_as_promised(home: Household, now: ClockTime, lit: [Period], vari
           and is_lit(varied, time) == home.wants_light(wanted)
       }
     }
-  } by {
-    edges_are_ends(varied, time)
   }
 
   claim every wanted in now - home.vacation.variation..now + horizon + home.vacation.variation {
@@ -126,10 +129,8 @@ proof fn varied_as_promised(home: Household, now: ClockTime, lit: [Period], vari
     }
   } by {
     edges_are_ends(lit, wanted)
-    edges_are_ends(varied, home.moved(wanted))
   }
 
-  prove stay_apart(lit, varied)
   prove every i in 0..lit.size {
     if home.is_near(now, lit[i].start) {
       home.wants_change(lit[i].start)
@@ -149,14 +150,6 @@ proof fn varied_as_promised(home: Household, now: ClockTime, lit: [Period], vari
   } by {
     end_is_moved(home, now, lit, varied, i)
   }
-
-  prove every time in now - home.vacation.variation..=now + horizon + home.vacation.variation {
-    if home.wants_change(time) {
-      any period in lit { period.start == time or period.end == time }
-    }
-  } by {
-    edges_are_ends(lit, time)
-  }
 }
 
 // Only a change within the variation can make the light differ from what the rules want.
@@ -165,13 +158,6 @@ proof fn light_was_wanted(home: Household, time: Int) {
   claim any near in time - home.vacation.variation..=time + home.vacation.variation {
     home.wants_light(near)
   }
-}
-
-// Mean noon is at the same time by the clock on every date.
-proof fn noons_are_a_day_apart(home: Household, one: Int, other: Int) {
-  require -last_number <= one <= last_number, -last_number <= other <= last_number
-  claim date_numbered(home.location, home.offset, other).mean_noon
-    == date_numbered(home.location, home.offset, one).mean_noon + (other - one) * 86_400
 }
 
 // Earlier dates' periods have ended by `time`, and later ones haven't begun.
@@ -183,12 +169,5 @@ proof fn unlit_until_sunset(home: Household, rule: Rule, number: Int, time: Int)
         < date_numbered(home.location, home.offset, number + 1).sunset + shift {
       not home.is_lit_by(rule, time)
     }
-  }
-
-  prove every other in -last_number..=last_number {
-    date_numbered(home.location, home.offset, other).mean_noon
-      == date_numbered(home.location, home.offset, number).mean_noon + (other - number) * 86_400
-  } by {
-    noons_are_a_day_apart(home, number, other)
   }
 }
