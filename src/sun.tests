@@ -96,3 +96,57 @@ test "up to 60 degrees from the equator, it's within a minute of the sunrise equ
       .is_near(by_sunrise_equation(F64(latitude), F64(longitude), days, 1.0), 60.0)
   }
 }
+
+// The sun's altitude in degrees, from the sunrise equation's terms.
+fn altitude_by_equation(latitude: F64, longitude: F64, time: Int) -> F64 {
+  days = F64(time - 946_728_000) / 86_400.0
+  anomaly = (357.5291 + 0.98560028 * days).floor_mod(360.0).to_radians()
+  center = 1.9148 * anomaly.sin() + 0.02 * (2.0 * anomaly).sin()
+  ecliptic = anomaly + (center + 282.9372 + 0.0000471 * days).to_radians()
+  transit = 0.0053 * anomaly.sin() - 0.0069 * (2.0 * ecliptic).sin() - longitude / 360.0
+  hour_angle = (360.0 * (days - transit)).floor_mod(360.0).to_radians()
+  declination = (ecliptic.sin() * 0.39777).asin()
+  north = latitude.to_radians()
+  sine = north.sin() * declination.sin() + north.cos() * declination.cos() * hour_angle.cos()
+  sine.asin().to_degrees()
+}
+
+// There the sun skims the horizon, so this compares its height and not the time.
+test "beyond 60 degrees, the sun is up between sunrise and sunset, and down outside them" {
+  latitude = each(-1, 1) * each(62, 66, 67, 72, 78, 85, 89, 90)
+  location = Location { latitude: latitude * 1_000_000, longitude: 15_000_000 }
+
+  // A pole's one sunrise or sunset can come at any hour, and the sun at noon decides for the date.
+  // It climbs or sinks up to 0.2 degrees in half a day.
+  tolerance = 0.05 + if latitude.abs() == 90 { 0.2 } else { 0.0 }
+  for days in 0..365 {
+    midnight = at("2027-01-01T00:00+01:00") + days * day
+    daylight = location.on(midnight)
+    edges = [daylight.sunrise - 1, daylight.sunrise, daylight.sunset - 1, daylight.sunset]
+    for time in edges[..] + [midnight + hour, midnight + 12 * hour, midnight + 23 * hour] {
+      // Around midnight, the daylight may be another date's.
+      if (time - midnight - 12 * hour).abs() > 11 * hour { continue }
+      altitude = altitude_by_equation(F64(latitude), 15.0, time)
+      if daylight.sunrise <= time < daylight.sunset {
+        expect altitude > -0.833 - tolerance
+      } else {
+        expect altitude < -0.833 + tolerance
+      }
+    }
+  }
+}
+
+// A vacation's draw depends on a change's exact second, so an upgrade that moved a sunset by one
+// would move that change by far more. These sums were recorded from the first version.
+test "the sun's times are the same to the second in every release" {
+  (location, recorded) =
+    each((london, 55_401_050), (new_york, 74_771_910), (sydney, 15_519_550), (tromso, 50_591_283))
+  var total = 0
+  for days in 0..3650 by 10 {
+    midnight = at("2027-01-01T00:00Z") + days * day
+    daylight = location.on(midnight)
+    total += (daylight.sunrise - midnight) + 2 * (daylight.sunset - midnight)
+  }
+
+  expect total == recorded
+}
