@@ -126,3 +126,11 @@ test "SIGTERM stops the server at once" {
     expect since.exit_codes() == [0] and checkpoint().at - since.at < 1000
   })
 }
+
+test "serving outlasts a network error, and fails if the socket closes" {
+  socket = net.listen_udp("127.0.0.1", 8090)
+  Udp.receive.answer_next(:refused)
+  Udp.receive.answer_next(:closed)
+  expect serve(socket) fails SocketFailed {}
+  expect Udp.receive.calls.size == 2
+}
