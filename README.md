@@ -73,20 +73,25 @@ The light is on whenever any rule has it on. A rule ends on the day that it star
 If the sun puts a rule's start after its end, the rule does nothing that day. When the sun doesn't rise, sunrise and sunset are both at solar noon. When it doesn't set, both are at solar midnight.
 
 ## What's proved, and what's tested
-Proved, for every call that returns:
-- Changes strictly alternate from the present state, in time order, and the reply's bytes hold exactly those changes.
-- A switch that obeys its schedule is on exactly when one of its rules' periods is. On vacation, it's as those periods are at some time within the variation, and no period is added, lost or joined to another. Which dates are looked at, and the period that a rule gives on each, are only tested, apart from the next line.
-- A rule from sunset until a clock time of 12:00 or later ends at that time on the same date, wherever the sun is. One until a morning time ends before the next mean solar noon. A vacation can add its variation to that.
-- The time to ask again is in the future, and no later than the end of the schedule.
-- A datagram gets at most one reply, which goes to its sender and is no larger than it was.
+Proved, from a datagram's bytes to its reply's, for any time within 18,000 years of 1970:
+- **Every request is answered.** A valid one gets its household's schedule for the server's present time, and any other gets a status that names a fault it has. Every field is read, and every byte written, as the tables above say. Working out a reply always ends, and can't fail except at the one check below.
+- A datagram gets at most one reply, which goes to its sender and is no larger than it was. One that isn't a request gets none.
+- Changes strictly alternate from the present state, in time order. A schedule covers a week, or runs up to the first change that doesn't fit. The time to ask again is in the future, within a day, and before the schedule runs out.
+- At home, a switch that obeys its schedule is on exactly when one of its rules says so. That counts every date, with its weekday, and the start and end that "What rules mean" gives each kind of rule.
+- On vacation, the changes are exactly those that the rules want, each moved by no more than the variation. None is added, dropped or swapped, and a period or a gap keeps at least a third of its length. A change can be moved across the beginning or the end of a schedule.
+- Asking again changes nothing: where two schedules for the same settings overlap, they have the same states and changes, on vacation too.
+- A rule from sunset until a clock time leaves the light off from its ending time until it starts on the next date, however late the sun sets. Only another rule can light it in between, and a vacation can take its variation off each end.
+- Each date has a sunrise and a sunset. Each is a second at which the calculated sun crosses the horizon, or else the stand-in above.
+
+The proofs stop at the formulas for the sun's position, which they take as given, and at the socket and the clock. They show that a reply is handed to the network, and not that it arrives.
+
+Checked on every call: that a sundial is within 30 minutes of mean solar time. If it weren't, that request would get no reply. It depends only on the time, and a test that samples the whole range finds it under 20.
 
 Only tested:
-- The sun's times. They're within a minute of five well-known solstice times, and of a second formula up to 60° from the equator until 2100. Nearer the poles, expect larger errors on days when the sun barely crosses the horizon.
-- That every place and date gets a schedule, including the poles.
-- That asking again gives the rest of the same schedule, on vacation too.
-- Reading requests, refusing bad ones, and filling the room in a reply.
-
-Arithmetic and indexes that the compiler can't prove safe are checked at run time, and a failure loses only that request.
+- The sun's position. Its times are within a minute of five well-known solstice times, and of a second formula up to 60° from the equator until 2100. Beyond 60°, its height agrees with that formula's to 0.05° through 2027, or 0.25° at the poles themselves. That can be a large error in time on days when the sun barely crosses the horizon.
+- That a vacation's changes spread over the whole variation, and differ from seed to seed.
+- That the sun's times and a vacation's draws stay the same from one release to the next.
+- Receiving datagrams, serving many switches at once, outlasting a network error, and stopping.
 
 ## The code
-In src/, main has the socket and wire the bytes. planner joins the rest, in this order: sun, calendar, rules, periods (merging), vacation and schedule. test/run.stet tries the built server. It uses one core, and answered about 4,000 of the largest requests a second in under 3 MB.
+In src/, main has the socket and wire the bytes. planner joins the rest, in this order: sun, calendar, rules, periods (merging), vacation and schedule. Two files only define what's claimed: protocol has the tables of bytes, and promises has what a household's light should do, with its lemmas in src/proofs/. test/run.stet tries the built server. It uses one core, and answered about 4,000 of the largest requests a second in under 3 MB.
