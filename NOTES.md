@@ -23,4 +23,3 @@
 - A change at the very second of a request is part of the present state.
 - A rule with no weekdays is accepted and does nothing. With no rules, the light is off.
 - A vacation varies the periods after they're merged, so rules that touch never open a gap. A change takes at most a third of the period or gap beside it, so short ones vary less.
-- A switch is told to ask again halfway through its schedule, or in a day if that's sooner.

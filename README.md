@@ -76,7 +76,7 @@ If the sun puts a rule's start after its end, the rule does nothing that day. Wh
 Proved, from a datagram's bytes to its reply's, for any time within 18,000 years of 1970:
 - **Every request is answered.** A valid one gets its household's schedule for the server's present time, and any other gets a status that names a fault it has. Every field is read, and every byte written, as the tables above say. Working out a reply always ends, and can't fail except at the one check below.
 - A datagram gets at most one reply, which goes to its sender and is no larger than it was. One that isn't a request gets none.
-- Changes strictly alternate from the present state, in time order. A schedule covers a week, or runs up to the first change that doesn't fit. The time to ask again is in the future, within a day, and before the schedule runs out.
+- Changes strictly alternate from the present state, in time order. A schedule covers a week, or runs up to the first change that doesn't fit. The time to ask again is halfway through the schedule, or in a day if that's sooner. It's always in the future, and before the schedule runs out.
 - At home, a switch that obeys its schedule is on exactly when one of its rules says so. That counts every date, with its weekday, and the start and end that "What rules mean" gives each kind of rule.
 - On vacation, the changes are exactly those that the rules want, each moved by no more than the variation. None is added, dropped or swapped, and a period or a gap keeps at least a third of its length. A change can be moved across the beginning or the end of a schedule.
 - Asking again changes nothing: where two schedules for the same settings overlap, they have the same states and changes, on vacation too.

@@ -64,6 +64,14 @@ fn answer(datagram: [u8], now: ClockTime) -> List<u8>? {
       and wait <= 86_400
   }
 
+  // It isn't made to ask needlessly often, and it has half of its schedule left for retries.
+  claim if result is some(reply) and protocol.is_valid(datagram) {
+    reply.be32(20) is some(wait)
+      and reply.be32(24) is some(covered)
+      and wait >= min(covered / 2, 86_400)
+      and covered - wait >= covered / 2
+  }
+
   id = try wire.request_id(datagram)
   household = wire.decode_request(datagram) catch refusal {
     return wire.encode_refusal(id, refusal)
