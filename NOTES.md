@@ -17,7 +17,6 @@
 
 ## Other rules that a user would notice
 - Sunrise and sunset are when the sun's upper edge meets a level horizon at sea level. Hills and height are ignored.
-- A sunset after midnight belongs to the date before, for its weekday and its ending time.
 - A date on which the sun is down at solar noon counts as polar night. At a pole itself, where it rises and sets once a year at any hour, that can put those two up to half a day out.
 - Shifts apply to a polar stand-in too. So "half an hour before sunset until sunrise" lights half an hour of each night under the midnight sun.
 - A change at the very second of a request is part of the present state.

@@ -40,7 +40,7 @@ Numbers are big-endian. A **request** is one datagram of 64 to 1,200 bytes. A re
 | 24 | u8 | Minutes by which a vacation may move each change, either way. 0 at home |
 | 25 | 7 bytes each | The rules, and then zeros |
 
-A **rule** is a u8 of the weekdays on which it starts (Monday is 0x01 and Sunday 0x40), a start and an end. Each of those is a u8 kind and an i16 of minutes. Kind 0 is the clock, from 0 to 1439 after midnight. Kind 1 is sunrise and kind 2 is sunset, from -720 before to 720 after.
+A **rule** is a u8 of the weekdays to which it applies (Monday is 0x01 and Sunday 0x40), a start and an end. Each of those is a u8 kind and an i16 of minutes. Kind 0 is the clock, from 0 to 1439 after midnight. Kind 1 is sunrise and kind 2 is sunset, from -720 before to 720 after.
 
 | Byte | Type | Reply field |
 |-|-|-|
@@ -60,7 +60,7 @@ The status is 1 for an unknown version, 2 for a request under 64 bytes, 3 if the
 If no reply comes, keep following the last schedule, and retry at growing intervals. Ask at once when the rules or the clock offset change. Nothing is encrypted or signed.
 
 ## What rules mean
-The light is on whenever any rule has it on. A rule ends on the day that it starts, except for these, which end on the next:
+The light is on whenever any rule has it on. A rule applies to each date that has one of its weekdays, and takes its start and its end from that date. But these take their end from the next date:
 
 | From | Until |
 |-|-|
@@ -69,6 +69,8 @@ The light is on whenever any rule has it on. A rule ends on the day that it star
 | sunrise | a clock time before 03:00 |
 | sunset | a clock time before noon, both by the clock and by mean solar time |
 | sunset | sunrise |
+
+A date's sunrise and sunset are those on either side of its solar noon. Either one, or a shift from it, can fall across midnight, and it still belongs to that date. So in a northern summer, Monday's "an hour before sunrise until 08:00" can start late on Sunday.
 
 If the sun puts a rule's start after its end, the rule does nothing that day. When the sun doesn't rise, sunrise and sunset are both at solar noon. When it doesn't set, both are at solar midnight.
 

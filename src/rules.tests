@@ -36,6 +36,14 @@ test "a sunrise earlier than the starting time leaves the light off" {
   expect is_empty(daily(clock(6), :sunrise(0)).period(date_of(london, hour, "2027-06-21T12:00Z")))
 }
 
+test "a start before midnight belongs to its sunrise's date, for its weekday and its end" {
+  week = calendar.dates(tromso, 2 * hour, at("2027-06-17T12:00Z"), at("2027-06-23T12:00Z"))
+  monday = Rule { weekdays: 0b000_0001, start: :sunrise(-hour), end: clock(8) }
+  [period] = periods_on([monday], week) else panic("one period")
+  expect is_about(period.start, "2027-06-20T23:46+02:00")  // That's Sunday.
+  expect period.end == at("2027-06-21T08:00+02:00")
+}
+
 test "a rule's wording says which day it ends on" {
   (start, end, expected): (Mark, Mark, Str) = each(
     (clock(18), clock(18, 1), "2027-12-21T18:01Z"),
