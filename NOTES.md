@@ -21,4 +21,4 @@
 - Shifts apply to a polar stand-in too. So "half an hour before sunset until sunrise" lights half an hour of each night under the midnight sun.
 - A change at the very second of a request is part of the present state.
 - A rule with no weekdays is accepted and does nothing. With no rules, the light is off.
-- A vacation varies the periods after they're merged, so rules that touch never open a gap. A change takes at most a third of the period or gap beside it, so short ones vary less.
+- A vacation varies the periods after they're merged, so rules that touch never open a gap. A change moves at most a third of the way into the period or gap beside it. So a short one can't shrink much, but it can grow by the whole variation at each end.

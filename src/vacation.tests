@@ -28,6 +28,12 @@ test "a short period or gap keeps at least a third of its length" (seed: u32) {
   expect varied[0].end - varied[0].start >= 30 and varied[1].start - varied[0].end >= 30
 }
 
+test "a short period can grow by nearly the whole variation at each end" {
+  short = List.filled_by(365, i => Period { start: i * day, end: i * day + 5 * minute })
+  varied = Vacation { seed: 7, variation: 30 * minute }.vary(short)
+  expect varied.any(period => period.end - period.start > 55 * minute)
+}
+
 // Switches on vacation would jump to other times if an upgrade changed the generator. These
 // times were recorded from the first version.
 test "a seed gives the same times in every release" {
