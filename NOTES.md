@@ -1,15 +1,19 @@
 # Notes
 
 ## Open questions
-- **Daylight saving.** The spec gives a clock offset and no time zone, so one offset holds for a whole reply. The switch has to ask again when its offset changes. Should it be able to announce a coming change?
-- **Which day does a rule end on?** "Sunset until 01:00" means tomorrow, and "sunset until 21:00" never does. We decide by how the rule is worded, with noon as the divide, and never by where the sun happens to be that day.
-- **What stands in for a missing sunrise or sunset?** We use solar noon in polar night, and solar midnight under the midnight sun, since that's where the real ones were heading. Would the maker prefer fixed times?
+- **Is a week enough?** The spec says "as many upcoming changes as fit", but a schedule stops at a week. One daily rule gets 14 changes where 292 would fit, so a switch that loses its network runs out partway through a two-week vacation. The reply's format could reach 194 days, for more work on each request. Should it go further?
+- **May a vacation light a short night?** In Reykjavik on 30 May, "half an hour before sunset until 23:00" lights six minutes, since the sun sets at 23:24. The largest variation can make that 20:40 until 03:15, and the sun rises at 03:26. That's within what the household allowed, but it's nearly all night after a late sunset. Should a short period move only by a share of its own length, though it would look more like a timer, or should the variation have a lower limit than 255 minutes?
+- **Daylight saving.** The spec gives a clock offset and no time zone, so one offset holds for a whole reply. The switch has to ask again when its offset changes, or its clock times are an hour out. Should it be able to announce a coming change?
+- **Which day does a rule end on?** "Sunset until 01:00" means tomorrow, and "sunset until 21:00" never does. We decide by how the rule is worded, with noon as the divide, and never by where the sun happens to be that day. Near the divide, that can surprise: in Tokyo "sunset until 11:45" never lights, and in Nome at midwinter "12:00 until sunrise" never goes off. Should a rule say which day it ends on?
+- **May a switch's clock be far from local time?** Any offset is accepted at any place, but a rule that mixes the clock and the sun is read as if the clock were roughly local. With a clock on UTC, "sunrise until 22:00" in Sydney (09:00 there) never goes off, and "sunset until 13:00" in Los Angeles (05:00 there) never lights. Should such a request be refused, or its rules be read by solar time?
+- **What stands in for a missing sunrise or sunset?** We use solar noon in polar night, and solar midnight under the midnight sun, since that's where the real ones were heading. So "sunset until 02:00" lights two hours of Vardø's midnight sun. Would the maker prefer fixed times?
 - **Privacy.** The spec has no keys, so nothing is signed or encrypted. Someone on the path can read a home's location, see that it's in vacation mode, and forge a reply.
+- **Floods.** No sender has a quota, so one that sends faster than the server can answer crowds out the rest until it stops. Switches keep their last schedule meanwhile. Is that for the network to prevent? A quota by address could be turned against a home by forging its address.
 
 ## Rules that must always hold
 1. My switch's changes alternate between on and off, in time order, starting from its present state.
 2. My light is on exactly when one of my rules says so, however they overlap. No change is skipped.
-3. A sunset later than my rule's ending time never leaves the light on all night.
+3. A sunset later than my rule's ending time never leaves the light on all night. The rule is over by that time, or on vacation, within the variation of it.
 4. I get a schedule on days when the sun doesn't rise or doesn't set.
 5. Asking again never changes my schedule, even on vacation. A vacation moves each change by no more than I allowed, and never adds or drops one.
 6. My switch is told to ask again before its schedule runs out.
@@ -17,7 +21,7 @@
 
 ## Other rules that a user would notice
 - Sunrise and sunset are when the sun's upper edge meets a level horizon at sea level. Hills and height are ignored.
-- A date on which the sun is down at solar noon counts as polar night. At a pole itself, where it rises and sets once a year at any hour, that can put those two up to half a day out.
+- A date on which the sun is down at solar noon counts as polar night. Near a pole it can rise or set at any hour, so that can put a sunrise or a sunset half a day out within 6 km of one, and about two hours out at 22 km.
 - Shifts apply to a polar stand-in too. So "half an hour before sunset until sunrise" lights half an hour of each night under the midnight sun.
 - A change at the very second of a request is part of the present state.
 - A rule with no weekdays is accepted and does nothing. With no rules, the light is off.

@@ -1,6 +1,6 @@
 # Dusk Schedule for Switches
 
-A UDP server that lets a cheap wall switch follow the seasons. The switch sends its location, clock offset and rules, such as "on from half an hour before sunset until eleven". It gets back its present state, as many upcoming changes as fit, and a time to ask again. It needs no calendar, and only has to count seconds.
+A UDP server that lets a cheap wall switch follow the seasons. The switch sends its location, clock offset and rules, such as "on from half an hour before sunset until eleven". It gets back its present state, as many of the next week's changes as fit, and a time to ask again. It needs no calendar, and only has to count seconds.
 
     stet build
     tmp/main --listen 127.0.0.1:7878
@@ -74,6 +74,8 @@ A date's sunrise and sunset are those on either side of its solar noon. Either o
 
 If the sun puts a rule's start after its end, the rule does nothing that day. When the sun doesn't rise, sunrise and sunset are both at solar noon. When it doesn't set, both are at solar midnight.
 
+Send the household's local offset. With a clock from a distant time zone, a rule that mixes the clock and the sun may never light, or never go off.
+
 ## What's proved, and what's tested
 Proved, from a datagram's bytes to its reply's, for any time within 18,000 years of 1970:
 - **Every request is answered.** A valid one gets its household's schedule for the server's present time, and any other gets a status that names a fault it has. Every field is read, and every byte written, as the tables above say. Working out a reply always ends, and can't fail except at the one check below.
@@ -82,8 +84,8 @@ Proved, from a datagram's bytes to its reply's, for any time within 18,000 years
 - At home, a switch that obeys its schedule is on exactly when one of its rules says so. That counts every date, with its weekday, and the start and end that "What rules mean" gives each kind of rule.
 - On vacation, the changes are exactly those that the rules want, each moved by no more than the variation. None is added, dropped or swapped, and a period or a gap keeps at least a third of its length. A change can be moved across the beginning or the end of a schedule.
 - Asking again changes nothing: where two schedules for the same settings overlap, they have the same states and changes, on vacation too.
-- A rule from sunset until a clock time leaves the light off from its ending time until it starts on the next date, however late the sun sets. Only another rule can light it in between, and a vacation can take its variation off each end.
-- Each date has a sunrise and a sunset. Each is a second at which the calculated sun crosses the horizon, or else the stand-in above.
+- A rule from sunset until a clock time leaves the light off from its ending time until it starts on the next date, however late the sun sets. Only another rule can light it in between. On vacation, it can go off later and come on earlier, by up to the variation.
+- Each date has a sunrise and a sunset. Each is a second at which the calculated sun crosses the horizon, or else the stand-in above, if the sun is down at solar noon or up at solar midnight.
 
 The proofs stop at the formulas for the sun's position, which they take as given, and at the socket and the clock. They show that a reply is handed to the network, and not that it arrives.
 
