@@ -1,5 +1,5 @@
 import sim
-import ./fixtures { at, clock, daily, is_about, london, tromso }
+import ./fixtures { at, clock, daily, is_about, london, reykjavik, tromso }
 import ./schedule { Change }
 import ./units { day, hour, minute }
 
@@ -94,4 +94,26 @@ test "a vacation doesn't open a gap between rules that touch" (seed: u32) {
   split = Household { ..whole, rules: [daily(clock(20), clock(23)), daily(clock(18), clock(20))] }
   now = at("2027-01-06T12:00Z")
   expect split.plan(now, room: 100) == whole.plan(now, room: 100)
+}
+
+test "a vacation doesn't stretch six minutes before a late sunset into the night" {
+  home = Household {
+    location: reykjavik,
+    offset: 0,
+    rules: [daily(:sunset(-30 * minute), clock(23))],
+  }
+
+  now = at("2027-05-30T12:00Z")
+  on = at("2027-05-30T22:54Z") + 5
+  off = at("2027-05-30T23:00Z")
+  expect home.plan(now, room: 8).changes[..2]
+    == [Change { time: on, is_on: true }, Change { time: off, is_on: false }]
+
+  // A third of those 355 seconds is 118.
+  for seed in 844..944 {
+    away = Household { ..home, vacation: Vacation { seed: u32(seed), variation: 255 * minute } }
+    changes = away.plan(now, room: 8).changes
+    expect changes[0].is_on and (changes[0].time - on).abs() <= 118
+    expect (changes[1].time - off).abs() <= 118
+  }
 }
