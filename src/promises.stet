@@ -63,6 +63,16 @@ pub proof fn changes_keep_their_order(home: Household, first: Int, second: Int) 
   claim 3 * (home.moved(second) - home.moved(first)) >= second - first
 }
 
+// Each end of a lit period moves by at most a third of its length, so the period is never more than
+// five thirds as long as the rules asked.
+pub proof fn periods_stay_in_proportion(home: Household, start: Int, end: Int) {
+  require -eon <= start < end <= eon, home.wants_change(start), home.wants_change(end)
+  require every time in start..end { home.wants_light(time) }
+  claim 3 * (home.moved(start) - start).abs() <= end - start
+  claim 3 * (home.moved(end) - end).abs() <= end - start
+  claim 3 * (home.moved(end) - home.moved(start)) <= 5 * (end - start)
+}
+
 // The light is as the rules want it, unless a change has been moved across `time`.
 pub spec fn Household.has_light(self, time: Int) -> Bool {
   require -eon <= time <= eon

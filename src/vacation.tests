@@ -34,6 +34,34 @@ test "a short period can grow by nearly the whole variation at each end" {
   expect varied.any(period => period.end - period.start > 55 * minute)
 }
 
+// These are small enough for 400 seeds to reach every second that a change may go to.
+type Length = Int where 1 <= it <= 40
+type SmallVariation = Int where 0 <= it <= 10
+
+fn seconds_between(first: Int, last: Int) -> Set<Int> {
+  Set.of(List.filled_by(last - first + 1, i => first + i))
+}
+
+test "a change goes to every second that the limits allow, and to no other" (
+  gap_before: Length,
+  length: Length,
+  gap_after: Length,
+  variation: SmallVariation,
+) {
+  lit = [
+    Period { start: -day, end: -gap_before },
+    Period { start: 0, end: length },
+    Period { start: length + gap_after, end: day },
+  ]
+
+  varied = List.filled_by(400, seed => Vacation { seed: u32(seed), variation }.vary(lit)[1])
+  most = min(variation, length / 3)
+  expect Set.of(varied.map(period => period.start))
+    == seconds_between(-min(most, gap_before / 3), most)
+  expect Set.of(varied.map(period => period.end - length))
+    == seconds_between(-most, min(most, gap_after / 3))
+}
+
 // Switches on vacation would jump to other times if an upgrade changed the generator. These
 // times were recorded from the first version.
 test "a seed gives the same times in every release" {
