@@ -2,7 +2,6 @@
 
 ## Open questions
 - **Is a week enough?** The spec says "as many upcoming changes as fit", but a schedule stops at a week. One daily rule gets 14 changes where 292 would fit, so a switch that loses its network runs out partway through a two-week vacation. The reply's format could reach 194 days, for more work on each request. Should it go further?
-- **May a vacation light a short night?** In Reykjavik on 30 May, "half an hour before sunset until 23:00" lights six minutes, since the sun sets at 23:24. The largest variation can make that 20:40 until 03:15, and the sun rises at 03:26. That's within what the household allowed, but it's nearly all night after a late sunset. Should a short period move only by a share of its own length, though it would look more like a timer, or should the variation have a lower limit than 255 minutes?
 - **Daylight saving.** The spec gives a clock offset and no time zone, so one offset holds for a whole reply. The switch has to ask again when its offset changes, or its clock times are an hour out. Should it be able to announce a coming change?
 - **Which day does a rule end on?** "Sunset until 01:00" means tomorrow, and "sunset until 21:00" never does. We decide by how the rule is worded, with noon as the divide, and never by where the sun happens to be that day. Near the divide, that can surprise: in Tokyo "sunset until 11:45" never lights, and in Nome at midwinter "12:00 until sunrise" never goes off. Should a rule say which day it ends on?
 - **May a switch's clock be far from local time?** Any offset is accepted at any place, but a rule that mixes the clock and the sun is read as if the clock were roughly local. With a clock on UTC, "sunrise until 22:00" in Sydney (09:00 there) never goes off, and "sunset until 13:00" in Los Angeles (05:00 there) never lights. Should such a request be refused, or its rules be read by solar time?
@@ -15,7 +14,7 @@
 2. My light is on exactly when one of my rules says so, however they overlap. No change is skipped.
 3. A sunset later than my rule's ending time never leaves the light on all night. The rule is over by that time, or on vacation, within the variation of it.
 4. I get a schedule on days when the sun doesn't rise or doesn't set.
-5. Asking again never changes my schedule, even on vacation. A vacation moves each change by no more than I allowed, and never adds or drops one.
+5. Asking again never changes my schedule, even on vacation. A vacation moves each change by no more than I allowed, and never adds or drops one. It never makes a lit period more than five thirds as long as my rules asked.
 6. My switch is told to ask again before its schedule runs out.
 7. Nobody can use the server to flood me: a reply is never larger than its request.
 
@@ -25,4 +24,4 @@
 - Shifts apply to a polar stand-in too. So "half an hour before sunset until sunrise" lights half an hour of each night under the midnight sun.
 - A change at the very second of a request is part of the present state.
 - A rule with no weekdays is accepted and does nothing. With no rules, the light is off.
-- A vacation varies the periods after they're merged, so rules that touch never open a gap. A change moves at most a third of the way into the period or gap beside it. So a short one can't shrink much, but it can grow by the whole variation at each end.
+- A vacation varies the periods after they're merged, so rules that touch never open a gap. A change moves at most a third of the way into the period or gap beside it. Each end of a lit period also moves outward by at most a third of that period's length. Thirds are rounded down to a second, and changes spread over all that these limits allow.

@@ -82,7 +82,7 @@ Proved, from a datagram's bytes to its reply's, for any time within 18,000 years
 - A datagram gets at most one reply, which goes to its sender and is no larger than it was. One that isn't a request gets none.
 - Changes strictly alternate from the present state, in time order. A schedule covers a week, or runs up to the first change that doesn't fit. The time to ask again is halfway through the schedule, or in a day if that's sooner. It's always in the future, and before the schedule runs out.
 - At home, a switch that obeys its schedule is on exactly when one of its rules says so. That counts every date, with its weekday, and the start and end that "What rules mean" gives each kind of rule.
-- On vacation, the changes are exactly those that the rules want, each moved by no more than the variation. None is added, dropped or swapped, and a period or a gap keeps at least a third of its length. A change can be moved across the beginning or the end of a schedule.
+- On vacation, the changes are exactly those that the rules want, each moved by no more than the variation. None is added, dropped or swapped, and a period or a gap keeps at least a third of its length. Each end of a merged lit period moves by at most a third of its length, so it's never more than five thirds as long as the rules asked. A change can be moved across the beginning or the end of a schedule.
 - Asking again changes nothing: where two schedules for the same settings overlap, they have the same states and changes, on vacation too.
 - A rule from sunset until a clock time leaves the light off from its ending time until it starts on the next date, however late the sun sets. Only another rule can light it in between. On vacation, it can go off later and come on earlier, by up to the variation.
 - Each date has a sunrise and a sunset. Each is a second at which the calculated sun crosses the horizon, or else the stand-in above, if the sun is down at solar noon or up at solar midnight.
@@ -93,7 +93,7 @@ Checked on every call: that a sundial is within 30 minutes of mean solar time. I
 
 Only tested:
 - The sun's position. Its times are within a minute of five well-known solstice times, and of a second formula up to 60° from the equator until 2100. Beyond 60°, its height agrees with that formula's to 0.05° through 2027, or 0.25° at the poles themselves. That can be a large error in time on days when the sun barely crosses the horizon.
-- That a vacation's changes spread over the whole variation, and differ from seed to seed.
+- That a vacation's changes spread over all that its limits allow, and differ from seed to seed.
 - That the sun's times and a vacation's draws stay the same from one release to the next.
 - Receiving datagrams, serving many switches at once, outlasting a network error, and stopping.
 

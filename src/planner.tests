@@ -117,3 +117,19 @@ test "a vacation doesn't stretch six minutes before a late sunset into the night
     expect (changes[1].time - off).abs() <= 118
   }
 }
+
+// These times were recorded from the first version.
+test "a merged period of three times the variation has the same times in every release" {
+  whole: List<Rule> = [daily(clock(18), clock(19, 30))]
+  split: List<Rule> = [daily(clock(18), clock(18, 5)), daily(clock(18, 5), clock(19, 30))]
+  home = Household {
+    location: london,
+    offset: 0,
+    rules: each(whole, split),
+    vacation: Vacation { seed: 9, variation: 30 * minute },
+  }
+
+  plan = home.plan(at("2027-01-06T12:00Z"), room: 8)
+  expect plan.changes.map(change => change.time - plan.now)
+    == [22_021, 26_480, 106_255, 113_486, 194_615, 199_528, 282_329, 286_845]
+}

@@ -50,11 +50,10 @@ pub spec fn Household.moved(self, time: Int) -> Int {
   claim time - @vacation.variation <= result <= time + @vacation.variation
 
   far = 3 * @vacation.variation
-  @vacation.destination(
-    time,
-    time - @change_before(time, time - far),
-    @change_after(time, time + far) - time,
-  )
+  before = time - @change_before(time, time - far)
+  after = @change_after(time, time + far) - time
+  lit_length = if @wants_light(time) { after } else { before }
+  @vacation.destination(time, min(before, lit_length), min(after, lit_length))
 }
 
 // No two changes meet or swap. A period or a gap keeps at least a third of its length.

@@ -23,7 +23,7 @@ fn Vacation.draw(self, time: Int, choices: Int) -> Int {
   rng.below(choices)
 }
 
-// Where a change goes, if it's `before` seconds after the last one and `after` before the next.
+// Where a change goes, if it may take a share of `before` seconds before it and `after` after it.
 pub spec fn Vacation.destination(self, time: Int, before: Int, after: Int) -> Int {
   require -3 * eon <= time <= 3 * eon, before >= 0, after >= 0
   claim time - min(@variation, before / 3) <= result <= time + min(@variation, after / 3)
@@ -55,9 +55,12 @@ pub fn Vacation.vary(self, periods: [Period]) -> List<Period> {
     Period { start, end } = periods[i]
     gap_before = if i > 0 { start - periods[i - 1].end } else { ample }
     gap_after = if i + 1 < periods.size { periods[i + 1].start - end } else { ample }
+
+    // The length limits a move outward too, so that a short period stays short.
+    length = end - start
     Period {
-      start: @move(start, before: gap_before, after: end - start),
-      end: @move(end, before: end - start, after: gap_after),
+      start: @move(start, before: min(gap_before, length), after: length),
+      end: @move(end, before: length, after: min(gap_after, length)),
     }
   })
 }
@@ -78,8 +81,8 @@ pub spec fn Vacation.moves(self, periods: [Period], varied: [Period]) -> Bool {
         far
       }
 
-      varied[i].start == @destination(period.start, gap_before, length)
-        and varied[i].end == @destination(period.end, length, gap_after)
+      varied[i].start == @destination(period.start, min(gap_before, length), length)
+        and varied[i].end == @destination(period.end, length, min(gap_after, length))
     }
 }
 

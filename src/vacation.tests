@@ -28,10 +28,18 @@ test "a short period or gap keeps at least a third of its length" (seed: u32) {
   expect varied[0].end - varied[0].start >= 30 and varied[1].start - varied[0].end >= 30
 }
 
-test "a short period can grow by nearly the whole variation at each end" {
-  short = List.filled_by(365, i => Period { start: i * day, end: i * day + 5 * minute })
-  varied = Vacation { seed: 7, variation: 30 * minute }.vary(short)
-  expect varied.any(period => period.end - period.start > 55 * minute)
+test "half an hour moves by up to ten minutes at each end, both ways" {
+  lit = Period { start: 18 * hour, end: 18 * hour + 30 * minute }
+  varied = List.filled_by(
+    1000,
+    seed => Vacation { seed: u32(seed), variation: 30 * minute }.vary([lit])[0],
+  )
+  starts = varied.map(period => period.start - lit.start)
+  ends = varied.map(period => period.end - lit.end)
+  for shifts in [starts, ends] {
+    expect shifts.all(shift => shift.abs() <= 10 * minute)
+    expect shifts.any(shift => shift < -9 * minute) and shifts.any(shift => shift > 9 * minute)
+  }
 }
 
 // These are small enough for 400 seeds to reach every second that a change may go to.

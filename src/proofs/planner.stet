@@ -72,7 +72,12 @@ proof fn neighbors(
   require after == time + 3 * home.vacation.variation or (after > time and is_edge(lit, after))
   require every between in before + 1..time { not is_edge(lit, between) }
   require every between in time + 1..after { not is_edge(lit, between) }
-  claim home.moved(time) == home.vacation.destination(time, time - before, after - time)
+  claim home.moved(time)
+    == if is_lit(lit, time) {
+      home.vacation.destination(time, min(time - before, after - time), after - time)
+    } else {
+      home.vacation.destination(time, time - before, min(time - before, after - time))
+    }
 
   far = 3 * home.vacation.variation
 
