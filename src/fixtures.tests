@@ -1,6 +1,7 @@
 // Places, times and rules that several modules' tests use.
 import codec
 import time
+import ./planner { Household }
 import ./rules { Mark, Rule }
 import ./sun { Location }
 import ./units { hour, minute }
@@ -33,4 +34,30 @@ pub fn padded(take bytes: List<u8>, size: Size = 64) -> List<u8> {
 // Request 42, from London in winter: every day from half an hour before sunset until 23:00.
 pub fn evening_request(size: Size = 64) -> List<u8> {
   padded(hex("44534b51 0000002a 01 01 0000 0311f0c8 fffe0cc8 00000000 00 7f 02ffe2 000564"), size)
+}
+
+// Request 42, from any household whose times are whole minutes.
+pub fn request_from(home: Household, size: Size = 64) -> List<u8> {
+  var bytes = hex("44534b51 0000002a 01")
+  bytes.push(u8(home.rules.size))
+  bytes.put_be16(u16.wrap(home.offset / minute))
+  bytes.put_be32(u32.wrap(home.location.latitude))
+  bytes.put_be32(u32.wrap(home.location.longitude))
+  bytes.put_be32(home.vacation.seed)
+  bytes.push(u8(home.vacation.variation / minute))
+  for rule in home.rules {
+    bytes.push(rule.weekdays)
+    for mark in [rule.start, rule.end] {
+      (kind, seconds): (u8, Int) = match mark {
+        :clock(time) => (0, time)
+        :sunrise(shift) => (1, shift)
+        :sunset(shift) => (2, shift)
+      }
+
+      bytes.push(kind)
+      bytes.put_be16(u16.wrap(seconds / minute))
+    }
+  }
+
+  padded(bytes, size)
 }

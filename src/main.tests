@@ -2,7 +2,8 @@
 import sim
 import time
 import server/scenarios { checkpoint, move_clock, send_sigterm, udp_connect_to, write_bytes }
-import ./fixtures { at, evening_request, hex, is_about, padded }
+import ./fixtures { at, clock, daily, evening_request, hex, is_about, london, padded, request_from }
+import ./planner { Household }
 import ./schedule { Change }
 
 with scenarios
@@ -51,6 +52,22 @@ test "more padding gets more changes, up to a week's" {
 
     reply = send(evening_request(1200))
     expect reply[28] == 1 and changes_in(reply).size == 14 and reply.be32(24) == 604_800
+  })
+}
+
+test "a daily rule fills the largest reply" {
+  with_server("2027-01-06T12:00:00Z", () => {
+    now = at("2027-01-06T12:00Z")
+    home = Household { location: london, offset: 0, rules: [daily(clock(18), clock(23))] }
+    reply = send(request_from(home, 1200))
+    changes = changes_in(reply)
+    expect reply[28] == 0 and changes.size == 292
+    expect changes[0] == Change { time: now + 21_600, is_on: true }
+    expect changes[291] == Change { time: now + 12_567_600, is_on: false }
+    expect reply.be32(24) == 12_636_000 and reply.be32(20) == 86_400
+
+    small = send(request_from(home))
+    expect changes_in(small) == changes[..8] and small.be32(24) == 367_200
   })
 }
 
