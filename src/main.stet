@@ -49,11 +49,11 @@ fn answer(datagram: [u8], now: ClockTime) -> List<u8>? {
       and protocol.has_fault(datagram, reply[9])
   }
 
-  // A schedule covers a week, or less only if there's no room for another change.
+  // A schedule covers 180 days, or less only if there's no room for another change.
   claim if result is some(reply) and protocol.is_valid(datagram) {
     reply.be32(24) is some(covered)
-      and covered <= 604_800
-      and (covered == 604_800 or reply.size + 4 > datagram.size)
+      and covered <= 15_552_000
+      and (covered == 15_552_000 or reply.size + 4 > datagram.size)
   }
 
   // A switch has time to ask again before its schedule runs out.

@@ -54,17 +54,39 @@ test "an evening rule never lights the small hours, at any latitude in any week"
   }
 }
 
+// A slow model, which takes every date of the longest schedule at once, and ten more on each side.
+fn Household.all_periods_around(self, now: ClockTime) -> List<Period> {
+  dates = calendar.dates(@location, @offset, now - 10 * day, now + 190 * day)
+  @vacation.vary(periods.merge(rules.periods_on(@rules, dates)))
+}
+
 // Each period's edges are tried, for far more dates than the planner looks at.
 test "no date that matters is left out" (home: Household, moment: Moment) {
   now = moment.seconds()
   plan = home.plan(now, room: 10_000)
-  dates = calendar.dates(home.location, home.offset, now - 10 * day, now + 17 * day)
-  all = home.vacation.vary(periods.merge(rules.periods_on(home.rules, dates)))
+  all = home.all_periods_around(now)
   for edge in all.flat_map(period => [period.start - 1, period.start, period.end - 1, period.end]) {
     if now <= edge < plan.until {
       expect plan.is_on_at(edge) == all.any(period => period.start <= edge < period.end)
     }
   }
+}
+
+type Room = Int where 0 <= it <= 292
+
+test "a plan has every change that fits, up to 180 days ahead" (
+  home: Household,
+  moment: Moment,
+  room: Room,
+) {
+  now = moment.seconds()
+  end = now + 15_552_000
+  times = home.all_periods_around(now)
+    .flat_map(period => [period.start, period.end])
+    .filter(time => now < time < end)
+  plan = home.plan(now, room)
+  expect plan.changes.map(change => change.time) == times.first_items(room)
+  expect plan.until == (times.get(room) else end)
 }
 
 test "asking again later gives the rest of the same schedule" (home: Household, moment: Moment) {
