@@ -1,7 +1,6 @@
 # Notes
 
 ## Open questions
-- **Is a week enough?** The spec says "as many upcoming changes as fit", but a schedule stops at a week. One daily rule gets 14 changes where 292 would fit, so a switch that loses its network runs out partway through a two-week vacation. The reply's format could reach 194 days, for more work on each request. Should it go further?
 - **Daylight saving.** The spec gives a clock offset and no time zone, so one offset holds for a whole reply. The switch has to ask again when its offset changes, or its clock times are an hour out. Should it be able to announce a coming change?
 - **Which day does a rule end on?** "Sunset until 01:00" means tomorrow, and "sunset until 21:00" never does. We decide by how the rule is worded, with noon as the divide, and never by where the sun happens to be that day. Near the divide, that can surprise: in Tokyo "sunset until 11:45" never lights, and in Nome at midwinter "12:00 until sunrise" never goes off. Should a rule say which day it ends on?
 - **May a switch's clock be far from local time?** Any offset is accepted at any place, but a rule that mixes the clock and the sun is read as if the clock were roughly local. With a clock on UTC, "sunrise until 22:00" in Sydney (09:00 there) never goes off, and "sunset until 13:00" in Los Angeles (05:00 there) never lights. Should such a request be refused, or its rules be read by solar time?
@@ -17,6 +16,7 @@
 5. Asking again never changes my schedule, even on vacation. A vacation moves each change by no more than I allowed, and never adds or drops one. It never makes a lit period more than five thirds as long as my rules asked.
 6. My switch is told to ask again before its schedule runs out.
 7. Nobody can use the server to flood me: a reply is never larger than its request.
+8. My reply has every change that fits, up to 180 days ahead.
 
 ## Other rules that a user would notice
 - Sunrise and sunset are when the sun's upper edge meets a level horizon at sea level. Hills and height are ignored.

@@ -1,6 +1,6 @@
 # Dusk Schedule for Switches
 
-A UDP server that lets a cheap wall switch follow the seasons. The switch sends its location, clock offset and rules, such as "on from half an hour before sunset until eleven". It gets back its present state, as many of the next week's changes as fit, and a time to ask again. It needs no calendar, and only has to count seconds.
+A UDP server that lets a cheap wall switch follow the seasons. The switch sends its location, clock offset and rules, such as "on from half an hour before sunset until eleven". It gets back its present state, as many changes as fit, up to 180 days ahead, and a time to ask again. It needs no calendar, and only has to count seconds.
 
     stet build
     tmp/main --listen 127.0.0.1:7878
@@ -51,7 +51,7 @@ A **rule** is a u8 of the weekdays to which it applies (Monday is 0x01 and Sunda
 | 10 | u16 | The number of changes |
 | 12 | i64 | The server's Unix time. The seconds below count from it |
 | 20 | u32 | Seconds until the switch should ask again, which is a day at most |
-| 24 | u32 | Seconds that this schedule covers, which is a week at most |
+| 24 | u32 | Seconds that this schedule covers, which is 180 days (15,552,000) at most |
 | 28 | u8 | The present state: 1 for on, 0 for off |
 | 29 | 4 bytes each | The changes: a u8 of the new state, and a u24 of seconds |
 
@@ -80,7 +80,7 @@ Send the household's local offset. With a clock from a distant time zone, a rule
 Proved, from a datagram's bytes to its reply's, for any time within 18,000 years of 1970:
 - **Every request is answered.** A valid one gets its household's schedule for the server's present time, and any other gets a status that names a fault it has. Every field is read, and every byte written, as the tables above say. Working out a reply always ends, and can't fail except at the one check below.
 - A datagram gets at most one reply, which goes to its sender and is no larger than it was. One that isn't a request gets none.
-- Changes strictly alternate from the present state, in time order. A schedule covers a week, or runs up to the first change that doesn't fit. The time to ask again is halfway through the schedule, or in a day if that's sooner. It's always in the future, and before the schedule runs out.
+- Changes strictly alternate from the present state, in time order. A schedule runs up to the first change that doesn't fit, or for 180 days if that's sooner. It lists every change before its end, and not one at that very second. The time to ask again is halfway through the schedule, or in a day if that's sooner. It's always in the future, and before the schedule runs out.
 - At home, a switch that obeys its schedule is on exactly when one of its rules says so. That counts every date, with its weekday, and the start and end that "What rules mean" gives each kind of rule.
 - On vacation, the changes are exactly those that the rules want, each moved by no more than the variation. None is added, dropped or swapped, and a period or a gap keeps at least a third of its length. Each end of a merged lit period moves by at most a third of its length, so it's never more than five thirds as long as the rules asked. A change can be moved across the beginning or the end of a schedule.
 - Asking again changes nothing: where two schedules for the same settings overlap, they have the same states and changes, on vacation too.
@@ -98,4 +98,12 @@ Only tested:
 - Receiving datagrams, serving many switches at once, outlasting a network error, and stopping.
 
 ## The code
-In src/, main has the socket and wire the bytes. planner joins the rest, in this order: sun, calendar, rules, periods (merging), vacation and schedule. Two files only define what's claimed: protocol has the tables of bytes, and promises has what a household's light should do, with its lemmas in src/proofs/. test/run.stet tries the built server. It uses one core, and answered about 4,000 of the largest requests a second in under 3 MB.
+In src/, main has the socket and wire the bytes. planner joins the rest, in this order: sun, calendar, rules, periods (merging), vacation and schedule. Two files only define what's claimed: protocol has the tables of bytes, and promises has what a household's light should do, with its lemmas in src/proofs/. test/run.stet tries the built server.
+
+The server uses one core and about 3 MB. A request's work grows with the days that its schedule covers. These rates were measured over the loopback address:
+
+| Request | Replies a second |
+|-|-|
+| One daily rule in 64 bytes, which covers four days | about 7,000 |
+| One daily rule in 1,200 bytes, which covers 146 days | about 500 |
+| The slowest found: 167 sunrise and sunset rules in no order, which keep the light on for all 180 days | about 300 |

@@ -4,6 +4,7 @@ import time
 import server/scenarios { checkpoint, move_clock, send_sigterm, udp_connect_to, write_bytes }
 import ./fixtures { at, clock, daily, evening_request, hex, is_about, london, padded, request_from }
 import ./planner { Household }
+import ./rules { Rule }
 import ./schedule { Change }
 
 with scenarios
@@ -45,13 +46,14 @@ test "a switch gets its present state, its next changes and a time to ask again"
   })
 }
 
-test "more padding gets more changes, up to a week's" {
+test "more padding gets more changes" {
   with_server("2027-01-06T18:00:00Z", () => {
     expect changes_in(send(evening_request(68))).size == 9
     expect changes_in(send(evening_request(69))).size == 10
 
     reply = send(evening_request(1200))
-    expect reply[28] == 1 and changes_in(reply).size == 14 and reply.be32(24) == 604_800
+    expect reply[28] == 1 and changes_in(reply).size == 292
+    expect at("2027-01-06T18:00Z") + (reply.be32(24) else 0) == at("2027-06-01T23:00Z")
   })
 }
 
@@ -71,6 +73,22 @@ test "a daily rule fills the largest reply" {
   })
 }
 
+test "a reply with room covers 180 days, and leaves out a change at the second that it ends" {
+  mondays = Rule { weekdays: 0x01, start: clock(12), end: clock(13) }
+  request = request_from(Household { location: london, offset: 0, rules: [mondays] }, 1200)
+  (delay, count, last, is_on) = each((0, 50, 14_950_800, false), (1, 51, 15_551_999, true))
+  now = at("2027-01-06T12:00Z") + delay
+  reply = answer(request, now) else panic("no reply")
+  expect changes_in(reply).size == count and reply.be32(24) == 15_552_000
+  expect changes_in(reply).last() == Change { time: now + last, is_on }
+}
+
+test "with no rules, the light is off for 180 days" {
+  request = request_from(Household { location: london, offset: 0, rules: [] }, each(64, 1200))
+  reply = answer(request, at("2027-01-06T12:00Z")) else panic("no reply")
+  expect reply[28] == 0 and changes_in(reply).is_empty() and reply.be32(24) == 15_552_000
+}
+
 test "a switch on vacation gets the same varied times when it asks again" {
   with_server("2027-01-06T12:00:00Z", () => {
     var request = evening_request(100)
@@ -81,7 +99,7 @@ test "a switch on vacation gets the same varied times when it asks again" {
     for i, change in away { expect (change.time - at_home[i].time).abs() <= 20 * 60 }
 
     move_clock(24h)
-    expect changes_in(send(request))[..12] == away[2..]
+    expect changes_in(send(request))[..15] == away[2..]
   })
 }
 

@@ -1,12 +1,12 @@
 // Works out a household's schedule from its rules.
 part promises, proofs/planner
 
-import ./calendar { ClockOffset, Date, date_numbered, last_number }
+import ./calendar { ClockOffset, date_numbered, last_number, number_at }
 import ./periods { Period, are_separate, is_edge, is_lit }
-import ./rules { Rule, want_light }
+import ./rules { Rule }
 import ./schedule { Change, Schedule, horizon, state_at }
 import ./sun { Location }
-import ./units { ClockTime, eon, hour }
+import ./units { ClockTime, day, eon, hour }
 import ./vacation { Vacation }
 
 pub data Household {
@@ -16,15 +16,16 @@ pub data Household {
   vacation: Vacation = Vacation {},
 }
 
-// Every date whose rules could affect a schedule that begins at `now`.
-fn Household.dates_around(self, now: ClockTime) -> List<Date> {
-  claim every time in now - @vacation.reach() - 1..=now + horizon + @vacation.reach() {
-    want_light(@rules, result, time) == @wants_light(time)
+// The periods of each date from the one that has the time `first` to the one that has `last`.
+fn Household.periods_between(self, first: Int, last: Int) -> List<Period> {
+  require -eon <= first <= last <= eon
+  claim periods.are_in_range(result)
+  claim every time: Int {
+    is_lit(result, time)
+      == @is_lit_by_dates(number_at(@offset, first), number_at(@offset, last) + 1, time)
   }
 
-  first = now - @vacation.reach() - rules.reach_after
-  last = now + horizon + @vacation.reach() + rules.reach_before
-  calendar.dates(@location, @offset, first, last)
+  rules.periods_on(@rules, calendar.dates(@location, @offset, first, last))
 }
 
 pub fn Household.plan(self, now: ClockTime, room: Size) -> Schedule {
@@ -49,9 +50,32 @@ pub fn Household.plan(self, now: ClockTime, room: Size) -> Schedule {
     }
   }
 
-  lit = periods.merge(rules.periods_on(@rules, @dates_around(now)))
-  varied = @vacation.vary(lit)
+  // Most replies fill within a week, and each date's sun takes a search. So start with a week, and
+  // look a quarter further each time that isn't enough, working out only the dates that are new.
+  earliest = now - @vacation.reach() - rules.reach_after
+  var days = 7, first = earliest, lit = List<Period>()
+  loop {
+    invariant 7 <= days <= horizon / day
+    invariant earliest <= first <= now + days * day + @vacation.reach() + rules.reach_before
+    invariant periods.are_in_range(lit)
+    invariant every time: Int {
+      is_lit(lit, time)
+        == @is_lit_by_dates(number_at(@offset, earliest), number_at(@offset, first), time)
+    }
 
-  proof varied_as_promised(self, now, lit, varied)
-  schedule.upcoming(varied, now, room)
+    decreases horizon / day - days
+
+    end = now + days * day
+    last = end + @vacation.reach() + rules.reach_before
+    lit = periods.merge(lit + @periods_between(first, last))
+    varied = @vacation.vary(lit)
+
+    proof no_other_date_matters(self, now, end, lit)
+    proof varied_as_promised(self, now, end, lit, varied)
+    plan = schedule.upcoming(varied, now, end, room)
+    if plan.until < end or end == now + horizon { return plan }
+
+    first = last + day
+    days = min(days + days / 4, horizon / day)
+  }
 }

@@ -15,7 +15,7 @@ test "overlapping rules give one evening period" {
   }
 
   plan = home.plan(at("2027-12-21T12:00Z"), room: 100)
-  expect not plan.is_on and plan.changes.size == 14
+  expect not plan.is_on and plan.changes.size == 100
   expect is_about(plan.changes[0].time, "2027-12-21T15:23Z")
   expect plan.changes[1] == Change { time: at("2027-12-21T23:30Z"), is_on: false }
 }
@@ -29,10 +29,10 @@ test "a period that began yesterday is the present state" {
 test "sunset to sunrise never blinks in polar night or under the midnight sun" {
   home = Household { location: tromso, offset: hour, rules: [daily(:sunset(0), :sunrise(0))] }
   winter = home.plan(at("2027-12-15T12:00Z"), room: 8)
-  expect winter.is_on and winter.changes.is_empty()
+  expect winter.is_on and winter.changes[0].time > at("2028-01-15T00:00Z")
 
   summer = home.plan(at("2027-06-15T12:00Z"), room: 8)
-  expect not summer.is_on and summer.changes.is_empty()
+  expect not summer.is_on and summer.changes[0].time > at("2027-07-25T00:00Z")
 }
 
 test "an evening rule never lights the small hours, at any latitude in any week" {
@@ -90,9 +90,9 @@ test "a plan has every change that fits, up to 180 days ahead" (
 }
 
 test "asking again later gives the rest of the same schedule" (home: Household, moment: Moment) {
-  first = home.plan(moment.seconds(), room: 10_000)
+  first = home.plan(moment.seconds(), room: 100_000)
   later = first.now + Sim.below(horizon)
-  second = home.plan(later, room: 10_000)
+  second = home.plan(later, room: 100_000)
   expect second.is_on == first.is_on_at(later)
   expect second.changes.filter(change => change.time < first.until)
     == first.changes.filter(change => change.time > later)
@@ -102,12 +102,12 @@ test "a vacation doesn't light an evening that a late sunset has canceled" (seed
   home = Household {
     location: london,
     offset: hour,
-    rules: [daily(:sunset(0), clock(21, 15))],  // The sun sets a few minutes later all week.
+    rules: [daily(:sunset(0), clock(21, 15))],  // The sun sets a few minutes later into July.
     vacation: Vacation { seed, variation: hour },
   }
 
   plan = home.plan(at("2027-06-18T12:00Z"), room: 8)
-  expect not plan.is_on and plan.changes.is_empty()
+  expect not plan.is_on and plan.changes[0].time > at("2027-07-11T00:00Z")
 }
 
 test "a vacation doesn't open a gap between rules that touch" (seed: u32) {

@@ -3,7 +3,7 @@ import ./periods { Period, are_separate, is_edge, is_lit }
 import ./units { ClockTime, day }
 
 // A switch that loses its network keeps working for this long, if its changes fit in a reply.
-pub const horizon = 7 * day
+pub const horizon = 180 * day
 
 pub data Change { time: Int, is_on: Bool }
 
@@ -46,10 +46,10 @@ fn look_up(periods: [Period], time: Int) -> (Bool, Int?) {
   if period.start <= time { (true, period.end) } else { (false, period.start) }
 }
 
-// Lists the changes after `now`, up to the horizon or until there are `room` of them.
-pub fn upcoming(periods: [Period], now: ClockTime, room: Size) -> Schedule {
-  proved require are_separate(periods)
-  claim result.now == now and result.changes.size <= room
+// Lists the changes after `now`, up to `end` or until there are `room` of them.
+pub fn upcoming(periods: [Period], now: ClockTime, end: Int, room: Size) -> Schedule {
+  proved require are_separate(periods) and now < end <= now + horizon
+  claim result.now == now and result.until <= end and result.changes.size <= room
 
   // A switch that obeys the schedule is on exactly during the periods.
   claim every time in now..result.until {
@@ -68,13 +68,12 @@ pub fn upcoming(periods: [Period], now: ClockTime, room: Size) -> Schedule {
   }
 
   // It ends early only at a change that doesn't fit.
-  claim if result.until < now + horizon {
+  claim if result.until < end {
     result.changes.size == room
       and is_lit(periods, result.until) != is_lit(periods, result.until - 1)
   }
 
   (is_on, first) = look_up(periods, now)
-  end = now + horizon
   var changes = List<Change>(), until = min(first else end, end)
   while until < end and changes.size < room {
     // The changes so far are right up to the next one.

@@ -150,7 +150,7 @@ pub fn encode_schedule(id: u32, plan: Schedule) -> List<u8> {
       protocol.is_change_at(bytes, 29 + 4 * i, plan.now, plan.changes[i])
     }
 
-    // A week's seconds fit in three bytes.
+    // Three bytes hold 194 days of seconds, which is past the horizon.
     bytes.push(state_byte(change.is_on))
     bytes.extend(u32(change.time - plan.now).be_bytes()[1..])
   }

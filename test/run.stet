@@ -1,4 +1,4 @@
-// Tries the built server on real sockets, with the largest request and many switches at once.
+// Tries the built server on real sockets, with the largest and slowest requests, and many switches.
 // The program's path is in PROGRAM, and a free port is in PORT.
 import exec
 import net
@@ -31,6 +31,31 @@ fn largest_request(id: u32) -> List<u8> {
   bytes
 }
 
+// The same household, with 167 overlapping rules for nights and days, in no order. They keep the
+// light on, so all of them are sorted and merged for each of 180 days.
+fn slowest_request(id: u32) -> List<u8> {
+  var bytes = copy largest_request(id)[..25]
+  for rule in 0..167 {
+    bytes.extend([0x7f, u8(2 - rule % 2)])
+    bytes.put_be16(u16.wrap(37 * rule * rule % 1441 - 720))
+    bytes.push(u8(1 + rule % 2))
+    bytes.put_be16(720)
+  }
+
+  bytes.grow_to(1200, 0)
+  bytes
+}
+
+fn ask(socket: net.Socket, request: [u8]) -> List<u8> {
+  if Udp.write(socket, request) is not :sent { panic("couldn't send") }
+  var reply = List<u8>()
+  if tasks.limit_waits(10s, () => Udp.receive(socket, edit reply, 2000)) is not :ok(_, _) {
+    panic("no reply")
+  }
+
+  reply
+}
+
 fn check_reply(reply: [u8], id: u32) {
   if not reply.starts_with("DSKR") or reply.be32(4) != id { panic("not this request's reply") }
   if reply.size != 1197 or reply[9] != 0 or reply.be16(10) != 292 { panic("not a full schedule") }
@@ -52,13 +77,12 @@ fn play_switch(port: net.Port, number: Int) {
 
   for turn in 1..=requests_each {
     id = u32(number * requests_each + turn)
-    if Udp.write(socket, largest_request(id)) is not :sent { panic("couldn't send") }
-    var reply = List<u8>()
-    if tasks.limit_waits(10s, () => Udp.receive(socket, edit reply, 2000)) is not :ok(_, _) {
-      panic("no reply")
-    }
+    check_reply(ask(socket, largest_request(id)), id)
+  }
 
-    check_reply(reply, id)
+  reply = ask(socket, slowest_request(u32(number)))
+  if reply.size != 29 or reply.be32(24) != 15_552_000 or reply[28] != 1 {
+    panic("not on for 180 days")
   }
 }
 

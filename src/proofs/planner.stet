@@ -1,17 +1,41 @@
 // Why varying the periods of a few dates gives what promises.stet says of the whole calendar.
 part of planner
 
-// The periods are what the rules want, as far as a vacation can see from a schedule made at `now`.
-spec fn Household.is_described_by(self, now: Int, lit: [Period]) -> Bool {
-  are_separate(lit)
-    and every time in now - 4 * @vacation.variation - 1..=now + horizon + 4 * @vacation.variation {
+// Some rule has the light on at `time`, counting the dates numbered from `first` up to `next`.
+spec fn Household.is_lit_by_dates(self, first: Int, next: Int, time: Int) -> Bool {
+  any number in -last_number..=last_number {
+    first <= number < next
+      and any rule in @rules { rule.lights(date_numbered(@location, @offset, number), time) }
+  }
+}
+
+// The periods are what the rules want, as far as a vacation can see from between `now` and `end`.
+spec fn Household.is_described_by(self, now: Int, end: Int, lit: [Period]) -> Bool {
+  now < end <= now + horizon
+    and are_separate(lit)
+    and every time in now - 4 * @vacation.variation - 1..=end + 4 * @vacation.variation {
       is_lit(lit, time) == @wants_light(time)
     }
 }
 
-// A change at `time` could be moved into a schedule made at `now`, or across its start.
-spec fn Household.is_near(self, now: Int, time: Int) -> Bool {
-  now - @vacation.variation <= time <= now + horizon + @vacation.variation
+// A change at `time` could be moved into a schedule from `now` to `end`, or across its start.
+spec fn Household.is_near(self, now: Int, end: Int, time: Int) -> Bool {
+  now - @vacation.variation <= time <= end + @vacation.variation
+}
+
+// Earlier dates' periods have ended before anything that a schedule depends on, and later ones
+// begin after it.
+proof fn no_other_date_matters(home: Household, now: ClockTime, end: Int, lit: [Period]) {
+  require now < end <= now + horizon, are_separate(lit)
+  require every time: Int {
+    is_lit(lit, time) == home.is_lit_by_dates(
+      number_at(home.offset, now - home.vacation.reach() - rules.reach_after),
+      number_at(home.offset, end + home.vacation.reach() + rules.reach_before) + 1,
+      time,
+    )
+  }
+
+  claim home.is_described_by(now, end, lit)
 }
 
 proof fn edges_are_ends(periods: [Period], time: Int) {
@@ -27,9 +51,16 @@ proof fn edges_are_ends(periods: [Period], time: Int) {
   }
 }
 
-proof fn start_is_moved(home: Household, now: ClockTime, lit: [Period], varied: [Period], i: Int) {
-  require home.is_described_by(now, lit), home.vacation.moves(lit, varied)
-  require 0 <= i < lit.size, home.is_near(now, lit[i].start)
+proof fn start_is_moved(
+  home: Household,
+  now: ClockTime,
+  end: Int,
+  lit: [Period],
+  varied: [Period],
+  i: Int,
+) {
+  require home.is_described_by(now, end, lit), home.vacation.moves(lit, varied)
+  require 0 <= i < lit.size, home.is_near(now, end, lit[i].start)
   claim home.wants_change(lit[i].start) and home.wants_light(lit[i].start)
   claim home.moved(lit[i].start) == varied[i].start
 
@@ -37,12 +68,19 @@ proof fn start_is_moved(home: Household, now: ClockTime, lit: [Period], varied: 
   far = 3 * home.vacation.variation
   before = if i > 0 { max(time - far, lit[i - 1].end) } else { time - far }
   after = min(time + far, lit[i].end)
-  neighbors(home, now, lit, time, before, after)
+  neighbors(home, now, end, lit, time, before, after)
 }
 
-proof fn end_is_moved(home: Household, now: ClockTime, lit: [Period], varied: [Period], i: Int) {
-  require home.is_described_by(now, lit), home.vacation.moves(lit, varied)
-  require 0 <= i < lit.size, home.is_near(now, lit[i].end)
+proof fn end_is_moved(
+  home: Household,
+  now: ClockTime,
+  end: Int,
+  lit: [Period],
+  varied: [Period],
+  i: Int,
+) {
+  require home.is_described_by(now, end, lit), home.vacation.moves(lit, varied)
+  require 0 <= i < lit.size, home.is_near(now, end, lit[i].end)
   claim home.wants_change(lit[i].end) and not home.wants_light(lit[i].end)
   claim home.moved(lit[i].end) == varied[i].end
 
@@ -50,19 +88,20 @@ proof fn end_is_moved(home: Household, now: ClockTime, lit: [Period], varied: [P
   far = 3 * home.vacation.variation
   before = max(time - far, lit[i].start)
   after = if i + 1 < lit.size { min(time + far, lit[i + 1].start) } else { time + far }
-  neighbors(home, now, lit, time, before, after)
+  neighbors(home, now, end, lit, time, before, after)
 }
 
 // A change is moved according to the edges beside it, or to the limits of its reach.
 proof fn neighbors(
   home: Household,
   now: ClockTime,
+  end: Int,
   lit: [Period],
   time: Int,
   before: Int,
   after: Int,
 ) {
-  require home.is_described_by(now, lit), home.is_near(now, time)
+  require home.is_described_by(now, end, lit), home.is_near(now, end, time)
   require time - 3 * home.vacation.variation
     <= before
     <= time
@@ -111,13 +150,21 @@ proof fn crossing_flips(lit: [Period], varied: [Period], time: Int) {
 }
 
 // These are the three parts of `is_served_by`, for the varied periods.
-proof fn varied_as_promised(home: Household, now: ClockTime, lit: [Period], varied: [Period]) {
-  require home.is_described_by(now, lit), home.vacation.moves(lit, varied), are_separate(varied)
-  claim every time in now..now + horizon { is_lit(varied, time) == home.has_light(time) } by {
+proof fn varied_as_promised(
+  home: Household,
+  now: ClockTime,
+  end: Int,
+  lit: [Period],
+  varied: [Period],
+) {
+  require home.is_described_by(now, end, lit),
+    home.vacation.moves(lit, varied),
+    are_separate(varied)
+  claim every time in now..end { is_lit(varied, time) == home.has_light(time) } by {
     crossing_flips(lit, varied, time)
   }
 
-  claim every time in now..now + horizon {
+  claim every time in now..end {
     if is_edge(varied, time) {
       any wanted in time - home.vacation.variation..=time + home.vacation.variation {
         home.wants_change(wanted)
@@ -127,7 +174,7 @@ proof fn varied_as_promised(home: Household, now: ClockTime, lit: [Period], vari
     }
   }
 
-  claim every wanted in now - home.vacation.variation..now + horizon + home.vacation.variation {
+  claim every wanted in now - home.vacation.variation..end + home.vacation.variation {
     if home.wants_change(wanted) {
       is_edge(varied, home.moved(wanted))
         and is_lit(varied, home.moved(wanted)) == home.wants_light(wanted)
@@ -137,23 +184,23 @@ proof fn varied_as_promised(home: Household, now: ClockTime, lit: [Period], vari
   }
 
   prove every i in 0..lit.size {
-    if home.is_near(now, lit[i].start) {
+    if home.is_near(now, end, lit[i].start) {
       home.wants_change(lit[i].start)
         and home.wants_light(lit[i].start)
         and home.moved(lit[i].start) == varied[i].start
     }
   } by {
-    start_is_moved(home, now, lit, varied, i)
+    start_is_moved(home, now, end, lit, varied, i)
   }
 
   prove every i in 0..lit.size {
-    if home.is_near(now, lit[i].end) {
+    if home.is_near(now, end, lit[i].end) {
       home.wants_change(lit[i].end)
         and not home.wants_light(lit[i].end)
         and home.moved(lit[i].end) == varied[i].end
     }
   } by {
-    end_is_moved(home, now, lit, varied, i)
+    end_is_moved(home, now, end, lit, varied, i)
   }
 }
 
