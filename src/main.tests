@@ -2,10 +2,13 @@
 import sim
 import time
 import server/scenarios { checkpoint, move_clock, send_sigterm, udp_connect_to, write_bytes }
-import ./fixtures { at, clock, daily, evening_request, hex, is_about, london, padded, request_from }
+import ./fixtures {
+  at, clock, daily, evening_request, hex, is_about, london, new_york, padded, request_from, sydney,
+}
 import ./planner { Household }
 import ./rules { Rule }
 import ./schedule { Change }
+import ./units { minute }
 
 with scenarios
 
@@ -142,6 +145,18 @@ test "a request that's too short, or of another version, is refused" {
   with_server("2027-01-06T12:00:00Z", () => {
     expect send(padded(hex("44534b51 0000002a 01"), 63)) == hex("44534b52 0000002a 01 02")
     expect send(hex("44534b51 0000002a 02 00")) == hex("44534b52 0000002a 01 01")
+  })
+}
+
+const evening = daily(:sunset(-30 * minute), clock(23))
+
+test "a rule that mixes the sun with a distant clock is refused" {
+  home = each(
+    Household { location: new_york, offset: 300 * minute, rules: [evening] },
+    Household { location: sydney, offset: 0, rules: [daily(:sunrise(0), clock(22))] },
+  )
+  with_server("2027-01-06T12:00:00Z", () => {
+    expect send(request_from(home)) == hex("44534b52 0000002a 01 07")
   })
 }
 
