@@ -6,8 +6,9 @@ import ./fixtures {
   at, clock, daily, evening_request, hex, is_about, london, new_york, padded, request_from, sydney,
 }
 import ./planner { Household }
-import ./rules { Rule }
+import ./rules { Mark, Rule }
 import ./schedule { Change }
+import ./sun { Location }
 import ./units { minute }
 
 with scenarios
@@ -158,6 +159,53 @@ test "a rule that mixes the sun with a distant clock is refused" {
   with_server("2027-01-06T12:00:00Z", () => {
     expect send(request_from(home)) == hex("44534b52 0000002a 01 07")
   })
+}
+
+fn status_of(request: [u8]) -> u8 {
+  (answer(request, at("2027-01-06T12:00Z")) else panic("no reply"))[9]
+}
+
+test "a clock is distant beyond exactly 240 minutes, the shorter way around the dial" {
+  (latitude, longitude, minutes, status) = each(
+    (0, 60_000_000, 0, 0),
+    (0, 60_000_001, 0, 7),
+    (0, -60_000_000, 0, 0),
+    (0, -60_000_001, 0, 7),
+    (0, -90_000_000, 840, 0),
+    (0, -89_999_999, 840, 7),
+    (0, 120_000_000, -720, 0),
+    (0, 119_999_999, -720, 7),
+    (40_712_800, -74_006_000, -300, 0),   // New York
+    (1_870_000, -157_400_000, 840, 0),    // Kiritimati
+    (64_501_100, -165_406_400, -480, 0),  // Nome in summer
+  )
+  location = Location { latitude, longitude }
+  expect status_of(request_from(Household { location, offset: minutes * minute, rules: [evening] }))
+    == status
+}
+
+test "a distant clock is refused only for a rule that has a weekday, the clock and the sun" {
+  marks: List<Mark> = [clock(8), :sunrise(0), :sunset(0)]
+  (start, end) = (each(0..3), each(0..3))
+  rule = Rule { weekdays: each(0, 0x40, 0x7f), start: marks[start], end: marks[end] }
+  home = Household { location: sydney, offset: 0, rules: [daily(clock(8), clock(12)), rule] }
+  is_refused = rule.weekdays != 0 and [(0, 1), (0, 2), (1, 0), (2, 0)].has((start, end))
+  expect status_of(request_from(home)) == if is_refused { 7 } else { 0 }
+}
+
+test "any other fault is named before a distant clock" {
+  var request =
+    request_from(Household { location: new_york, offset: 300 * minute, rules: [evening, evening] })
+  (position, byte, status): (Size, u8, u8) = each(
+    (8, 2, 1),
+    (9, 6, 3),
+    (63, 1, 3),
+    (10, 0x7f, 4),
+    (12, 0x7f, 5),
+    (33, 3, 6),  // The second rule starts at a mark of kind 3.
+  )
+  request[position] = byte
+  expect status_of(request) == status
 }
 
 test "a datagram that isn't a request gets no reply" {

@@ -31,8 +31,21 @@ pub spec fn id_of(request: [u8]) -> Int {
   unsigned(request, 4, 4)
 }
 
-// The request has the fault that a status from 1 to 6 stands for.
+// The request has the fault that a status stands for. Only one with no other fault can have 7.
 pub spec fn has_fault(request: [u8], status: Int) -> Bool {
+  if status != 7 { return has_fault_of_form(request, status) }
+
+  is_well_formed(request)
+    and has_distant_clock(request)
+    and any i in 0..Int(request[9]) { is_mixed_rule(request, 25 + 7 * i) }
+}
+
+pub spec fn is_valid(request: [u8]) -> Bool {
+  is_well_formed(request) and not has_fault(request, 7)
+}
+
+// These are the statuses from 1 to 6.
+spec fn has_fault_of_form(request: [u8], status: Int) -> Bool {
   if status == 1 { return request.size <= 8 or request[8] != 1 }
   if request.size < 64 { return status == 2 }
 
@@ -48,13 +61,29 @@ pub spec fn has_fault(request: [u8], status: Int) -> Bool {
   }
 }
 
-pub spec fn is_valid(request: [u8]) -> Bool {
-  not (has_fault(request, 1)
-    or has_fault(request, 2)
-    or has_fault(request, 3)
-    or has_fault(request, 4)
-    or has_fault(request, 5)
-    or has_fault(request, 6))
+pub spec fn is_well_formed(request: [u8]) -> Bool {
+  not (has_fault_of_form(request, 1)
+    or has_fault_of_form(request, 2)
+    or has_fault_of_form(request, 3)
+    or has_fault_of_form(request, 4)
+    or has_fault_of_form(request, 5)
+    or has_fault_of_form(request, 6))
+}
+
+// The clock is over 240 minutes from mean solar time, even if it's read a day earlier or later.
+spec fn has_distant_clock(request: [u8]) -> Bool {
+  require request.size >= 25
+
+  // In millionths of a minute.
+  ahead = 1_000_000 * signed(request, 10, 2) - 4 * signed(request, 16, 4)
+  ahead.abs() > 240_000_000 and (ahead.abs() - 1_440_000_000).abs() > 240_000_000
+}
+
+// The rule has a weekday, and a clock time at just one of its ends.
+spec fn is_mixed_rule(request: [u8], at: Int) -> Bool {
+  0 <= at <= request.size - 7
+    and request[at] != 0
+    and (request[at + 1] == 0) != (request[at + 4] == 0)
 }
 
 pub spec fn is_rule(request: [u8], at: Int) -> Bool {
