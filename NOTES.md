@@ -3,7 +3,6 @@
 ## Open questions
 - **Daylight saving.** The spec gives a clock offset and no time zone, so one offset holds for a whole reply. The switch has to ask again when its offset changes, or its clock times are an hour out. Should it be able to announce a coming change?
 - **Which day does a rule end on?** "Sunset until 01:00" means tomorrow, and "sunset until 21:00" never does. We decide by how the rule is worded, with noon as the divide, and never by where the sun happens to be that day. Near the divide, that can surprise: in Tokyo "sunset until 11:45" never lights, and in Nome at midwinter "12:00 until sunrise" never goes off. Should a rule say which day it ends on?
-- **May a switch's clock be far from local time?** Any offset is accepted at any place, but a rule that mixes the clock and the sun is read as if the clock were roughly local. With a clock on UTC, "sunrise until 22:00" in Sydney (09:00 there) never goes off, and "sunset until 13:00" in Los Angeles (05:00 there) never lights. Should such a request be refused, or its rules be read by solar time?
 - **What stands in for a missing sunrise or sunset?** We use solar noon in polar night, and solar midnight under the midnight sun, since that's where the real ones were heading. So "sunset until 02:00" lights two hours of Vardø's midnight sun. Would the maker prefer fixed times?
 - **Privacy.** The spec has no keys, so nothing is signed or encrypted. Someone on the path can read a home's location, see that it's in vacation mode, and forge a reply.
 - **Floods.** No sender has a quota, so one that sends faster than the server can answer crowds out the rest until it stops. Switches keep their last schedule meanwhile. Is that for the network to prevent? A quota by address could be turned against a home by forging its address.
@@ -17,6 +16,7 @@
 6. My switch is told to ask again before its schedule runs out.
 7. Nobody can use the server to flood me: a reply is never larger than its request.
 8. My reply has every change that fits, up to 180 days ahead.
+9. I get status 7 exactly when my request has no other fault, a rule with a weekday mixes the clock and the sun, and my clock is more than 240 minutes from mean solar time. Every request with no fault gets a schedule.
 
 ## Other rules that a user would notice
 - Sunrise and sunset are when the sun's upper edge meets a level horizon at sea level. Hills and height are ignored.

@@ -55,7 +55,11 @@ A **rule** is a u8 of the weekdays to which it applies (Monday is 0x01 and Sunda
 | 28 | u8 | The present state: 1 for on, 0 for off |
 | 29 | 4 bytes each | The changes: a u8 of the new state, and a u24 of seconds |
 
-The status is 1 for an unknown version, 2 for a request under 64 bytes, 3 if the number of rules doesn't match the bytes, 4 for a bad offset, 5 for a bad location and 6 for a bad rule. A datagram that's under 10 bytes, is over 1,200 or doesn't begin with `DSKQ` gets no reply.
+The status is 1 for an unknown version, 2 for a request under 64 bytes, 3 if the number of rules doesn't match the bytes, 4 for a bad offset, 5 for a bad location, 6 for a bad rule and 7 for a distant clock. A datagram that's under 10 bytes, is over 1,200 or doesn't begin with `DSKQ` gets no reply.
+
+A request gets status 7 when it has no other fault, and both of these are true:
+- Some rule with at least one weekday has a clock time at one end, and sunrise or sunset at the other.
+- The clock is more than 240 minutes from mean solar time, which is four minutes ahead of UTC for each degree east. That's measured without rounding, the shorter way around a 24-hour dial.
 
 If no reply comes, keep following the last schedule, and retry at growing intervals. Ask at once when the rules or the clock offset change. Nothing is encrypted or signed.
 
@@ -74,11 +78,11 @@ A date's sunrise and sunset are those on either side of its solar noon. Either o
 
 If the sun puts a rule's start after its end, the rule does nothing that day. When the sun doesn't rise, sunrise and sunset are both at solar noon. When it doesn't set, both are at solar midnight.
 
-Send the household's local offset. With a clock from a distant time zone, a rule that mixes the clock and the sun may never light, or never go off.
+Send the household's local offset. With a clock from a distant time zone, a rule that mixes the clock and the sun might never light, or never go off, so it's refused with status 7. That holds at every latitude, so a polar station that keeps a distant zone's time has to send its rules in a nearer one's.
 
 ## What's proved, and what's tested
 Proved, from a datagram's bytes to its reply's, for any time within 18,000 years of 1970:
-- **Every request is answered.** A valid one gets its household's schedule for the server's present time, and any other gets a status that names a fault it has. Every field is read, and every byte written, as the tables above say. Working out a reply always ends, and can't fail except at the one check below.
+- **Every request is answered.** A valid one gets its household's schedule for the server's present time, and any other gets a status that names a fault it has. Status 7 comes exactly as described above. Every field is read, and every byte written, as the tables above say. Working out a reply always ends, and can't fail except at the one check below.
 - A datagram gets at most one reply, which goes to its sender and is no larger than it was. One that isn't a request gets none.
 - Changes strictly alternate from the present state, in time order. A schedule runs up to the first change that doesn't fit, or for 180 days if that's sooner. It lists every change before its end, and not one at that very second. The time to ask again is halfway through the schedule, or in a day if that's sooner. It's always in the future, and before the schedule runs out.
 - At home, a switch that obeys its schedule is on exactly when one of its rules says so. That counts every date, with its weekday, and the start and end that "What rules mean" gives each kind of rule.

@@ -45,7 +45,7 @@ pub spec fn is_valid(request: [u8]) -> Bool {
 }
 
 // These are the statuses from 1 to 6.
-spec fn has_fault_of_form(request: [u8], status: Int) -> Bool {
+pub spec fn has_fault_of_form(request: [u8], status: Int) -> Bool {
   if status == 1 { return request.size <= 8 or request[8] != 1 }
   if request.size < 64 { return status == 2 }
 

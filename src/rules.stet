@@ -40,6 +40,11 @@ spec fn bit_of(weekday: Weekday) -> Int {
   }
 }
 
+// It applies to some weekday, and has a clock time at one end and the sun at the other.
+pub fn Rule.needs_local_clock(self) -> Bool {
+  @weekdays != 0 and (@start is :clock(_)) != (@end is :clock(_))
+}
+
 // This goes by the rule's wording, and never by the day's sunrise or sunset. Otherwise a sunset
 // just after the ending time would move that end to the next evening.
 fn Rule.ends_next_day(self, date: Date) -> Bool {
@@ -47,7 +52,7 @@ fn Rule.ends_next_day(self, date: Date) -> Bool {
     (:clock(start), :clock(end)) => end <= start
     (:clock(start), :sunrise(_)) => start >= clock_noon
     (:sunrise(_), :clock(end)) => end < end_of_small_hours
-    // It has to be morning by the sun too, in case the clock is set to some distant time zone.
+    // It has to be morning by the sun too, since the clock may be hours from solar time.
     (:sunset(_), :clock(end)) => end < clock_noon and date.midnight + end < date.mean_noon
     (:sunset(_), :sunrise(_)) => true
     (:sunrise(_), :sunrise(_)) | (_, :sunset(_)) => false

@@ -42,6 +42,17 @@ fn position_at(time: Int) -> Position {
 // How many seconds the mean solar time here is ahead of UTC.
 fn Location.solar_offset(self) -> Int { @longitude * day / 360_000_000 }
 
+// Whether a clock that's `offset` seconds ahead of UTC is within `limit` seconds of mean solar time
+// here, the shorter way around a 24-hour dial.
+pub fn Location.is_clock_within(self, offset: Int, limit: Int) -> Bool {
+  require offset.abs() <= day, 0 <= limit <= day
+
+  // Microseconds need no rounding: the sun takes 240 to cross a millionth of a degree.
+  second = 1_000_000
+  ahead = (offset * second - @longitude * 240).floor_mod(day * second)
+  min(ahead, day * second - ahead) <= limit * second
+}
+
 // Returns the one time in the 24 hours from `start` when it's noon here by mean solar time. By a
 // clock, that's the same time all year.
 pub fn Location.mean_noon(self, start: Int) -> Int {

@@ -23,6 +23,10 @@ pub const min_request_size = 64
 // This passes through any IPv6 network in one piece. Longer datagrams are dropped.
 pub const max_request_size = 1200
 
+// On a clock that's further than this from mean solar time, a rule that mixes the clock and the sun
+// may never light, or never go off.
+const max_clock_distance = 240 * minute
+
 const reply_header_size = 29
 const change_size = 4
 
@@ -35,6 +39,7 @@ pub table Refusal | status: u8 {
   bad_offset      | 4
   bad_location    | 5
   bad_rule        | 6
+  distant_clock   | 7
 }
 
 // Returns none if the datagram isn't a request in any version of this protocol.
@@ -51,6 +56,17 @@ pub fn decode_request(datagram: [u8]) -> Household fails Refusal {
   claim succeeds == protocol.is_valid(datagram)
   claim if succeeds { protocol.says_household(datagram, result) }
   claim if fails Refusal(refusal) { protocol.has_fault(datagram, refusal.status) }
+
+  household = decode_fields(datagram)
+  is_local = household.location.is_clock_within(household.offset, limit: max_clock_distance)
+  if not is_local and household.rules.any(rule => rule.needs_local_clock()) { fail :distant_clock }
+  household
+}
+
+fn decode_fields(datagram: [u8]) -> Household fails Refusal {
+  claim succeeds == protocol.is_well_formed(datagram)
+  claim if succeeds { protocol.says_household(datagram, result) }
+  claim if fails Refusal(refusal) { protocol.has_fault_of_form(datagram, refusal.status) }
 
   if datagram.get(8) != version { fail :unknown_version }
   if datagram.size < min_request_size { fail :too_short }

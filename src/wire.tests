@@ -1,9 +1,11 @@
 import ./fixtures { clock, daily, evening_request, hex, london, padded, sydney }
 import ./units { hour }
 
-// The evening request, with some of its bytes replaced.
+// The evening request, with some of its bytes replaced. Its rule has no weekdays, so that any
+// offset goes with any longitude.
 fn request_with(at: Size, replacement: Str) -> List<u8> {
   var bytes = evening_request()
+  bytes[25] = 0
   for i, byte in hex(replacement) { bytes[at + i] = byte }
 
   bytes
