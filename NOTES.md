@@ -1,11 +1,7 @@
 # Notes
 
 ## Open questions
-- **Daylight saving.** The spec gives a clock offset and no time zone, so one offset holds for a whole reply. The switch has to ask again when its offset changes, or its clock times are an hour out. Should it be able to announce a coming change?
-- **Which day does a rule end on?** "Sunset until 01:00" means tomorrow, and "sunset until 21:00" never does. We decide by how the rule is worded, with noon as the divide, and never by where the sun happens to be that day. Near the divide, that can surprise: in Tokyo "sunset until 11:45" never lights, and in Nome at midwinter "12:00 until sunrise" never goes off. Should a rule say which day it ends on?
-- **What stands in for a missing sunrise or sunset?** We use solar noon in polar night, and solar midnight under the midnight sun, since that's where the real ones were heading. So "sunset until 02:00" lights two hours of Vardø's midnight sun. Would the maker prefer fixed times?
-- **Privacy.** The spec has no keys, so nothing is signed or encrypted. Someone on the path can read a home's location, see that it's in vacation mode, and forge a reply.
-- **Floods.** No sender has a quota, so one that sends faster than the server can answer crowds out the rest until it stops. Switches keep their last schedule meanwhile. Is that for the network to prevent? A quota by address could be turned against a home by forging its address.
+None.
 
 ## Rules that must always hold
 1. My switch's changes alternate between on and off, in time order, starting from its present state.

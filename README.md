@@ -61,7 +61,7 @@ A request gets status 7 when it has no other fault, and both of these are true:
 - Some rule with at least one weekday has a clock time at one end, and sunrise or sunset at the other.
 - The clock is more than 240 minutes from mean solar time, which is four minutes ahead of UTC for each degree east. That's measured without rounding, the shorter way around a 24-hour dial.
 
-If no reply comes, keep following the last schedule, and retry at growing intervals. Ask at once when the rules or the clock offset change. Nothing is encrypted or signed.
+If no reply comes, keep following the last schedule, and retry at growing intervals. Ask at once when the rules or the clock offset change.
 
 ## What rules mean
 The light is on whenever any rule has it on. A rule applies to each date that has one of its weekdays, and takes its start and its end from that date. But these take their end from the next date:
@@ -79,6 +79,13 @@ A date's sunrise and sunset are those on either side of its solar noon. Either o
 If the sun puts a rule's start after its end, the rule does nothing that day. When the sun doesn't rise, sunrise and sunset are both at solar noon. When it doesn't set, both are at solar midnight.
 
 Send the household's local offset. With a clock from a distant time zone, a rule that mixes the clock and the sun might never light, or never go off, so it's refused with status 7. That holds at every latitude, so a polar station that keeps a distant zone's time has to send its rules in a nearer one's.
+
+## Limits
+- **A rule's wording decides the day on which it ends,** and never where the sun is that day. Near the divide at noon, that can surprise: in Tokyo "sunset until 11:45" never lights, and in Nome at midwinter "12:00 until sunrise" never goes off.
+- **The polar stand-ins count as a sunrise and a sunset.** So "sunset until 02:00" lights two hours of Vardø's midnight sun.
+- **One offset holds for a whole reply,** even one that runs past a change to or from daylight saving. Until the switch asks again with its new offset, its clock times are an hour out.
+- **Nothing is signed or encrypted.** Someone on the path can read a home's location, see that it's in vacation mode, and forge a reply.
+- **Floods are for the network to prevent.** There's no quota, so a sender that's faster than the server crowds out the rest until it stops. That takes about 300 of the slowest requests a second. Switches keep their last schedule meanwhile.
 
 ## What's proved, and what's tested
 Proved, from a datagram's bytes to its reply's, for any time within 18,000 years of 1970:
