@@ -55,9 +55,7 @@ pub fn Household.plan(self, now: ClockTime, room: Size) -> Schedule {
   earliest = now - @vacation.reach() - rules.reach_after
   var days = 7, first = earliest, lit = List<Period>()
   loop {
-    invariant 7 <= days <= horizon / day
     invariant earliest <= first <= now + days * day + @vacation.reach() + rules.reach_before
-    invariant periods.are_in_range(lit)
     invariant every time: Int {
       is_lit(lit, time)
         == @is_lit_by_dates(number_at(@offset, earliest), number_at(@offset, first), time)

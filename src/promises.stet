@@ -159,6 +159,7 @@ pub proof fn late_sunset_leaves_the_night_dark(
   if range_list(time - home.vacation.variation, time + home.vacation.variation + 1)
         .first_where(near => home.wants_light(near))
       is some(near) {
+    // Some rule wanted the light then, and it can't have been this one.
     unlit_until_sunset(home, rule, number, near)
   }
 }
