@@ -4,6 +4,7 @@
 None.
 
 ## Rules that must always hold
+These hold for both versions of the protocol.
 1. My switch's changes alternate between on and off, in time order, starting from its present state.
 2. My light is on exactly when one of my rules says so, however they overlap. No change is skipped.
 3. A sunset later than my rule's ending time never leaves the light on all night. The rule is over by that time, or on vacation, within the variation of it.
@@ -12,12 +13,15 @@ None.
 6. My switch is told to ask again before its schedule runs out.
 7. Nobody can use the server to flood me: a reply is never larger than its request.
 8. My reply has every change that fits, up to 180 days ahead.
-9. I get status 7 exactly when my request has no other fault, a rule with a weekday mixes the clock and the sun, and my clock is more than 240 minutes from mean solar time. Every request with no fault gets a schedule.
+9. I get status 7 exactly when my request has no other fault, a rule with a weekday mixes the clock and the sun, and my standard or my summer clock is more than 240 minutes from mean solar time, whatever the season. Every request with no fault gets a schedule.
+10. With one unchanged request, my clock times follow my household's clocks on every date, as that request describes them. A clock change never lights a rule twice for one date, or opens a gap between rules that meet at a clock time.
+11. My version 1 request gets exactly the reply that it got before there was a version 2.
 
 ## Other rules that a user would notice
 - Sunrise and sunset are when the sun's upper edge meets a level horizon at sea level. Hills and height are ignored.
 - A date on which the sun is down at solar noon counts as polar night. Near a pole it can rise or set at any hour, so that can put a sunrise or a sunset half a day out within 6 km of one, and about two hours out at 22 km.
 - Shifts apply to a polar stand-in too. So "half an hour before sunset until sunrise" lights half an hour of each night under the midnight sun.
 - A change at the very second of a request is part of the present state.
+- A request with several faults is told of one: its version, then its size, then the first in the order of its bytes. So status 8 comes after a bad offset or location, and before a bad rule or a wrong number of rules.
 - A rule with no weekdays is accepted and does nothing. With no rules, the light is off.
 - A vacation varies the periods after they're merged, so rules that touch never open a gap. A change moves at most a third of the way into the period or gap beside it. Each end of a lit period also moves outward by at most a third of that period's length. Thirds are rounded down to a second, and changes spread over all that these limits allow.
