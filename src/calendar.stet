@@ -46,7 +46,7 @@ pub spec fn date_numbered(location: Location, offset: ClockOffset, number: Int) 
   }
 }
 
-spec fn weekday_numbered(number: Int) -> Weekday {
+pub spec fn weekday_numbered(number: Int) -> Weekday {
   match number.floor_mod(7) {
     0 => :thursday
     1 => :friday
