@@ -1,6 +1,8 @@
 // Places, times and rules that several modules' tests use.
 import codec
 import time
+import ./clocks { ClockChange, DaylightSaving }
+import ./gregorian { Month, Week }
 import ./planner { Household }
 import ./rules { Mark, Rule }
 import ./sun { Location }
@@ -11,6 +13,22 @@ pub const new_york = Location { latitude: 40_712_800, longitude: -74_006_000 }
 pub const reykjavik = Location { latitude: 64_146_600, longitude: -21_942_600 }
 pub const sydney = Location { latitude: -33_868_800, longitude: 151_209_300 }
 pub const tromso = Location { latitude: 69_649_200, longitude: 18_955_300 }
+
+pub fn sunday(month: Month, week: Week, minutes: Int) -> ClockChange {
+  ClockChange { month, week, weekday: :sunday, time: minutes * minute }
+}
+
+pub const uk_saving = DaylightSaving {
+  saving: hour,
+  forward: sunday(3, 5, 60),
+  back: sunday(10, 5, 120),
+}
+
+pub const sydney_saving = DaylightSaving {
+  saving: hour,
+  forward: sunday(10, 1, 120),
+  back: sunday(4, 1, 180),
+}
 
 // Reads a time such as "2027-06-21T21:21+01:00".
 pub fn at(text: Str) -> Int {
