@@ -1,11 +1,8 @@
 // The dates on a switch's clock, each with its sunrise and sunset.
+import ./clocks { ClockOffset }
+import ./gregorian { Weekday, weekday_numbered }
 import ./sun { Daylight, Location }
 import ./units { day, eon, hour, minute }
-
-pub type Weekday = monday | tuesday | wednesday | thursday | friday | saturday | sunday
-
-// How many seconds a clock is ahead of UTC. These are the extremes of the world's time zones.
-pub type ClockOffset = Int where -12 * hour <= it <= 14 * hour
 
 // `midnight` is when the date begins on the switch's clock. In the far north, its sunset may come
 // after it has ended.
@@ -43,18 +40,6 @@ pub spec fn date_numbered(location: Location, offset: ClockOffset, number: Int) 
     sunrise: daylight_around(location, mean_noon).sunrise,
     sunset: daylight_around(location, mean_noon).sunset,
     next_sunrise: daylight_around(location, mean_noon + 86_400).sunrise,
-  }
-}
-
-pub spec fn weekday_numbered(number: Int) -> Weekday {
-  match number.floor_mod(7) {
-    0 => :thursday
-    1 => :friday
-    2 => :saturday
-    3 => :sunday
-    4 => :monday
-    5 => :tuesday
-    else => :wednesday
   }
 }
 

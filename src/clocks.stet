@@ -1,7 +1,9 @@
 // When a household's clocks change for daylight saving, and what that does to a clock time.
-import ./calendar { ClockOffset, Weekday }
-import ./gregorian { Month, Week, Year, last_year, mean_year }
+import ./gregorian { Month, Week, Weekday, Year, last_year, mean_year }
 import ./units { day, eon, hour }
+
+// How many seconds a clock is ahead of UTC. These are the extremes of the world's time zones.
+pub type ClockOffset = Int where -12 * hour <= it <= 14 * hour
 
 // How many seconds the clocks go forward.
 pub type Saving = Int where 0 < it <= 2 * hour

@@ -1,6 +1,5 @@
 // The Gregorian calendar, with dates numbered from 1 January 1970. std's only has the years 0 to
 // 9999, which are fewer than the server's clock can show.
-import ./calendar { Weekday, weekday_numbered }
 
 // There's a year 0, and these reach over two eons on each side of 1970.
 pub const last_year = 80_000
@@ -10,6 +9,20 @@ pub type Month = Int where 1 <= it <= 12
 
 // A month's first to fourth such weekday, or 5 for its last.
 pub type Week = Int where 1 <= it <= 5
+
+pub type Weekday = monday | tuesday | wednesday | thursday | friday | saturday | sunday
+
+pub spec fn weekday_numbered(number: Int) -> Weekday {
+  match number.floor_mod(7) {
+    0 => :thursday
+    1 => :friday
+    2 => :saturday
+    3 => :sunday
+    4 => :monday
+    5 => :tuesday
+    else => :wednesday
+  }
+}
 
 // In seconds. The calendar repeats every 400 years, which have 146,097 days.
 pub const mean_year = 31_556_952

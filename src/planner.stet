@@ -1,7 +1,8 @@
 // Works out a household's schedule from its rules.
 part promises, proofs/planner
 
-import ./calendar { ClockOffset, date_numbered, last_number, number_at }
+import ./calendar { date_numbered, last_number, number_at }
+import ./clocks { ClockOffset }
 import ./periods { Period, are_separate, is_edge, is_lit }
 import ./rules { Rule }
 import ./schedule { Change, Schedule, horizon, state_at }

@@ -1,5 +1,6 @@
 // A household's lighting rules, and the period that each one lights on a date.
-import ./calendar { Date, Weekday }
+import ./calendar { Date }
+import ./gregorian { Weekday }
 import ./periods { Period, are_in_range, is_lit }
 import ./units { day, hour }
 

@@ -1,4 +1,4 @@
-import ./calendar { ClockOffset }
+import ./clocks { ClockOffset }
 import ./fixtures { at, clock, daily, is_about, london, reykjavik, sydney, tromso }
 import ./sun { Location }
 import ./units { minute }

@@ -1,6 +1,6 @@
 // The bytes of requests and replies. README.md describes them for a switch's programmer.
 import cursor { Cursor }
-import ./calendar { ClockOffset }
+import ./clocks { ClockOffset }
 import ./planner { Household }
 import ./protocol
 import ./rules { Mark, Rule, Shift, TimeOfDay, Weekdays }
