@@ -1,11 +1,11 @@
 // The dates on a switch's clock, each with its sunrise and sunset.
-import ./clocks { ClockOffset }
+import ./clocks { ClockOffset, DaylightSaving, Summer }
 import ./gregorian { Weekday, weekday_numbered }
 import ./sun { Daylight, Location }
 import ./units { day, eon, hour, minute }
 
-// `midnight` is when the date begins on the switch's clock. In the far north, its sunset may come
-// after it has ended.
+// `midnight` is when the date begins by standard time, all year. In the far north, its sunset may
+// come after it has ended.
 pub type Date {
   pub readonly weekday: Weekday,
   pub readonly midnight: Int,
@@ -13,12 +13,23 @@ pub type Date {
   pub readonly sunrise: Int,
   pub readonly sunset: Int,
   pub readonly next_sunrise: Int,
+  summer: Summer?,  // The only one that can affect its clock times, or the next date's.
 }
   claim -2 * eon <= @midnight <= 2 * eon
   claim @midnight <= @mean_noon < @midnight + day
   claim @mean_noon - 13 * hour < @sunrise <= @sunset < @mean_noon + 13 * hour
   claim @sunset >= @mean_noon - 30 * minute
   claim @mean_noon + 11 * hour < @next_sunrise < @mean_noon + 25 * hour
+
+// Returns when the household's clocks reach a time, given in seconds after 00:00 on this date.
+// From 24:00, it's a time on the next date.
+pub fn Date.clock_time(self, time: Int) -> Int {
+  require 0 <= time < 2 * day
+  claim @midnight + time - 2 * hour <= result <= @midnight + time
+
+  standard = @midnight + time
+  if @summer is some(summer) { summer.adjust(standard) } else { standard }
+}
 
 // Dates are numbered from 1 January 1970. The calendar that claims speak of has this many on each
 // side of it, which is over an eon.
@@ -27,7 +38,12 @@ pub const last_number = 13_000_000
 pub spec fn number_at(offset: ClockOffset, time: Int) -> Int { (time + offset).floor_div(86_400) }
 
 // A date depends on its number, and not on which others are listed with it.
-pub spec fn date_numbered(location: Location, offset: ClockOffset, number: Int) -> Date {
+pub spec fn date_numbered(
+  location: Location,
+  offset: ClockOffset,
+  daylight_saving: DaylightSaving?,
+  number: Int,
+) -> Date {
   require -last_number <= number <= last_number
   claim result.midnight == number * 86_400 - offset
 
@@ -40,6 +56,33 @@ pub spec fn date_numbered(location: Location, offset: ClockOffset, number: Int) 
     sunrise: daylight_around(location, mean_noon).sunrise,
     sunset: daylight_around(location, mean_noon).sunset,
     next_sunrise: daylight_around(location, mean_noon + 86_400).sunrise,
+    summer: if daylight_saving is some(yearly) {
+      yearly.last_summer(offset, midnight + 2 * 86_400)
+    } else {
+      none
+    },
+  }
+}
+
+// A clock time on a date is the first moment at which the clocks show it, or anything later.
+pub proof fn clock_times_follow_the_clocks(
+  location: Location,
+  offset: ClockOffset,
+  daylight_saving: DaylightSaving?,
+  number: Int,
+  time: Int,
+) {
+  require -last_number <= number <= last_number, 0 <= time < 2 * day
+  claim clocks.first_shows(
+    offset,
+    daylight_saving,
+    number * 86_400 + time,
+    date_numbered(location, offset, daylight_saving, number).clock_time(time),
+  )
+
+  midnight = number * day - offset
+  if daylight_saving is some(yearly) {
+    clocks.adjusting_follows_the_clocks(offset, yearly, midnight + 2 * day, midnight + time)
   }
 }
 
@@ -54,7 +97,13 @@ spec fn daylight_around(location: Location, mean_noon: Int) -> Daylight {
 fn try_daylight(location: Location, mean_noon: Int) -> Daylight? { location.daylight(mean_noon) }
 
 // Returns each date from the one that has the time `first` to the one that has `last`.
-pub fn dates(location: Location, offset: ClockOffset, first: Int, last: Int) -> List<Date> {
+pub fn dates(
+  location: Location,
+  offset: ClockOffset,
+  daylight_saving: DaylightSaving?,
+  first: Int,
+  last: Int,
+) -> List<Date> {
   require -eon <= first <= last <= eon
   claim result.size > 0 and result[0].midnight <= first < result[0].midnight + day
   claim result[result.size - 1].midnight <= last < result[result.size - 1].midnight + day
@@ -64,7 +113,7 @@ pub fn dates(location: Location, offset: ClockOffset, first: Int, last: Int) -> 
 
   claim result.size == number_at(offset, last) - number_at(offset, first) + 1
   claim every i, date in result {
-    date == date_numbered(location, offset, number_at(offset, first) + i)
+    date == date_numbered(location, offset, daylight_saving, number_at(offset, first) + i)
   }
 
   // Dates are numbered from 1 January 1970, which was a Thursday.
@@ -80,5 +129,8 @@ pub fn dates(location: Location, offset: ClockOffset, first: Int, last: Int) -> 
     sunrise: daylights[i].sunrise,
     sunset: daylights[i].sunset,
     next_sunrise: daylights[i + 1].sunrise,
+    summer: daylight_saving.map(
+      yearly => yearly.last_summer(offset, first_midnight + (i + 2) * day)
+    ),
   })
 }

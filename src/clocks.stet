@@ -2,7 +2,7 @@
 import ./gregorian { Month, Week, Weekday, Year, last_year, mean_year }
 import ./units { day, eon, hour }
 
-// How many seconds a clock is ahead of UTC. These are the extremes of the world's time zones.
+// How many seconds standard time is ahead of UTC. These are the extremes of the world's time zones.
 pub type ClockOffset = Int where -12 * hour <= it <= 14 * hour
 
 // How many seconds the clocks go forward.

@@ -1,8 +1,8 @@
 // Works out a household's schedule from its rules.
 part promises, proofs/planner
 
-import ./calendar { date_numbered, last_number, number_at }
-import ./clocks { ClockOffset }
+import ./calendar { Date, date_numbered, last_number, number_at }
+import ./clocks { ClockOffset, DaylightSaving }
 import ./periods { Period, are_separate, is_edge, is_lit }
 import ./rules { Rule }
 import ./schedule { Change, Schedule, horizon, state_at }
@@ -13,6 +13,7 @@ import ./vacation { Vacation }
 pub data Household {
   location: Location,
   offset: ClockOffset,
+  daylight_saving: DaylightSaving? = none,
   rules: List<Rule>,
   vacation: Vacation = Vacation {},
 }
@@ -26,7 +27,7 @@ fn Household.periods_between(self, first: Int, last: Int) -> List<Period> {
       == @is_lit_by_dates(number_at(@offset, first), number_at(@offset, last) + 1, time)
   }
 
-  rules.periods_on(@rules, calendar.dates(@location, @offset, first, last))
+  rules.periods_on(@rules, calendar.dates(@location, @offset, @daylight_saving, first, last))
 }
 
 pub fn Household.plan(self, now: ClockTime, room: Size) -> Schedule {

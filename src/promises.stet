@@ -3,11 +3,15 @@ part of planner
 
 // ## What the rules want
 
+spec fn Household.date(self, number: Int) -> Date {
+  require -last_number <= number <= last_number
+
+  date_numbered(@location, @offset, @daylight_saving, number)
+}
+
 // The rule has the light on at `time`, counting every date in the calendar.
 pub spec fn Household.is_lit_by(self, rule: Rule, time: Int) -> Bool {
-  any number in -last_number..=last_number {
-    rule.lights(date_numbered(@location, @offset, number), time)
-  }
+  any number in -last_number..=last_number { rule.lights(@date(number), time) }
 }
 
 pub spec fn Household.wants_light(self, time: Int) -> Bool {
@@ -124,13 +128,13 @@ pub proof fn asking_again_changes_nothing(home: Household, one: Schedule, other:
 }
 
 // When a rule from sunset until the clock time `end` is over, if it starts on that date. Only a
-// time in the morning, by both the clock and the mean sun, is on the next day.
+// time in the morning, by both the standard clock and the mean sun, is on the next day.
 spec fn Household.ending_time(self, end: Int, number: Int) -> Int {
   require -last_number <= number <= last_number
 
-  date = date_numbered(@location, @offset, number)
+  date = @date(number)
   is_morning = end < 12 * hour and date.midnight + end < date.mean_noon
-  date.midnight + end + if is_morning { 24 * hour } else { 0 }
+  date.clock_time(end + if is_morning { 24 * hour } else { 0 })
 }
 
 // Such a rule leaves the light off from its ending time until the next date's sunset, however late
@@ -146,7 +150,7 @@ pub proof fn late_sunset_leaves_the_night_dark(
   require plan.now <= time < plan.until, state_at(plan.is_on, plan.changes, time)
   claim if rule.start is :sunset(shift) and rule.end is :clock(end) {
     variation = home.vacation.variation
-    next_start = date_numbered(home.location, home.offset, number + 1).sunset + shift
+    next_start = home.date(number + 1).sunset + shift
     if home.ending_time(end, number) + variation <= time < next_start - variation {
       any other in home.rules {
         other != rule

@@ -4,7 +4,7 @@ import ./gregorian { Weekday }
 import ./periods { Period, are_in_range, is_lit }
 import ./units { day, hour }
 
-// Seconds after midnight on the switch's clock.
+// What the household's clocks show, in seconds after 00:00.
 pub type TimeOfDay = Int where 0 <= it < day
 
 // Seconds after the sun's event, or before it if negative.
@@ -47,7 +47,8 @@ pub fn Rule.needs_local_clock(self) -> Bool {
 }
 
 // This goes by the rule's wording, and never by the day's sunrise or sunset. Otherwise a sunset
-// just after the ending time would move that end to the next evening.
+// just after the ending time would move that end to the next evening. It uses standard time all
+// year, so that a clock change can't move an end by a day either.
 fn Rule.ends_next_day(self, date: Date) -> Bool {
   match (@start, @end) {
     (:clock(start), :clock(end)) => end <= start
@@ -60,14 +61,14 @@ fn Rule.ends_next_day(self, date: Date) -> Bool {
   }
 }
 
-// The period is empty if the sun has put its start after its end.
+// The period is empty if the sun has put its start after its end, or the clocks skip all of it.
 pub fn Rule.period(self, date: Date) -> Period {
   // A light that comes on at sunset is off by an afternoon or evening ending time of the same date,
   // however late the sun sets. With a morning one, it's off before the next noon.
   claim if @start is :sunset(_) and @end is :clock(time) {
     result.end < date.mean_noon + day
       and if time >= 12 * hour or date.midnight + time >= date.mean_noon {
-        result.end == date.midnight + time
+        result.end == date.clock_time(time)
       }
   }
 
@@ -80,14 +81,14 @@ pub fn Rule.period(self, date: Date) -> Period {
   claim result.start >= date.midnight - reach_before and result.end <= date.midnight + reach_after
 
   start = match @start {
-    :clock(time) => date.midnight + time
+    :clock(time) => date.clock_time(time)
     :sunrise(shift) => date.sunrise + shift
     :sunset(shift) => date.sunset + shift
   }
 
   is_next_day = @ends_next_day(date)
   end = match @end {
-    :clock(time) => date.midnight + time + if is_next_day { day } else { 0 }
+    :clock(time) => date.clock_time(time + if is_next_day { day } else { 0 })
     :sunrise(shift) => shift + if is_next_day { date.next_sunrise } else { date.sunrise }
     :sunset(shift) => date.sunset + shift
   }
@@ -98,7 +99,7 @@ pub fn Rule.period(self, date: Date) -> Period {
 // When a mark falls on a date.
 spec fn time_of(mark: Mark, date: Date) -> Int {
   match mark {
-    :clock(time) => date.midnight + time
+    :clock(time) => date.clock_time(time)
     :sunrise(shift) => date.sunrise + shift
     :sunset(shift) => date.sunset + shift
   }
@@ -106,13 +107,12 @@ spec fn time_of(mark: Mark, date: Date) -> Int {
 
 // README.md's table of the rules that end on the next day, row by row.
 spec fn stated_end(rule: Rule, date: Date) -> Int {
-  next_midnight = date.midnight + 86_400
   match (rule.start, rule.end) {
-    (:clock(start), :clock(end)) if end <= start => next_midnight + end
+    (:clock(start), :clock(end)) if end <= start => date.clock_time(86_400 + end)
     (:clock(start), :sunrise(shift)) if start >= 12 * 3600 => date.next_sunrise + shift
-    (:sunrise(_), :clock(end)) if end < 3 * 3600 => next_midnight + end
+    (:sunrise(_), :clock(end)) if end < 3 * 3600 => date.clock_time(86_400 + end)
     (:sunset(_), :clock(end)) if end < min(12 * 3600, date.mean_noon - date.midnight) =>
-      next_midnight + end
+      date.clock_time(86_400 + end)
     (:sunset(_), :sunrise(shift)) => date.next_sunrise + shift
     else => time_of(rule.end, date)
   }

@@ -4,7 +4,7 @@ import ./sun { Location }
 import ./units { minute }
 
 fn date_of(location: Location, offset: ClockOffset, time: Str) -> Date {
-  calendar.dates(location, offset, at(time), at(time))[0]
+  calendar.dates(location, offset, none, at(time), at(time))[0]
 }
 
 fn is_empty(period: Period) -> Bool { period.end <= period.start }
@@ -37,7 +37,7 @@ test "a sunrise earlier than the starting time leaves the light off" {
 }
 
 test "a start before midnight belongs to its sunrise's date, for its weekday and its end" {
-  week = calendar.dates(tromso, 2 * hour, at("2027-06-17T12:00Z"), at("2027-06-23T12:00Z"))
+  week = calendar.dates(tromso, 2 * hour, none, at("2027-06-17T12:00Z"), at("2027-06-23T12:00Z"))
   monday = Rule { weekdays: 0b000_0001, start: :sunrise(-hour), end: clock(8) }
   [period] = periods_on([monday], week) else panic("one period")
   expect is_about(period.start, "2027-06-20T23:46+02:00")  // That's Sunday.
@@ -73,7 +73,7 @@ test "in polar night an evening light comes on at noon, and under the midnight s
 }
 
 test "a rule's weekdays are the days that it starts on" {
-  week = calendar.dates(london, 0, at("2027-01-04T00:00Z"), at("2027-01-10T00:00Z"))
+  week = calendar.dates(london, 0, none, at("2027-01-04T00:00Z"), at("2027-01-10T00:00Z"))
   monday_and_saturday = Rule { weekdays: 0b010_0001, start: clock(22), end: clock(2) }
   expect periods_on([monday_and_saturday], week) == [
     Period { start: at("2027-01-04T22:00Z"), end: at("2027-01-05T02:00Z") },

@@ -4,8 +4,7 @@ part of planner
 // Some rule has the light on at `time`, counting the dates numbered from `first` up to `next`.
 spec fn Household.is_lit_by_dates(self, first: Int, next: Int, time: Int) -> Bool {
   any number in -last_number..=last_number {
-    first <= number < next
-      and any rule in @rules { rule.lights(date_numbered(@location, @offset, number), time) }
+    first <= number < next and any rule in @rules { rule.lights(@date(number), time) }
   }
 }
 
@@ -216,9 +215,7 @@ proof fn light_was_wanted(home: Household, time: Int) {
 proof fn unlit_until_sunset(home: Household, rule: Rule, number: Int, time: Int) {
   require -last_number <= number < last_number
   claim if rule.start is :sunset(shift) and rule.end is :clock(end) {
-    if home.ending_time(end, number)
-        <= time
-        < date_numbered(home.location, home.offset, number + 1).sunset + shift {
+    if home.ending_time(end, number) <= time < home.date(number + 1).sunset + shift {
       not home.is_lit_by(rule, time)
     }
   }
