@@ -54,15 +54,33 @@ pub fn evening_request(size: Size = 64) -> List<u8> {
   padded(hex("44534b51 0000002a 01 01 0000 0311f0c8 fffe0cc8 00000000 00 7f 02ffe2 000564"), size)
 }
 
-// Request 42, from any household whose times are whole minutes.
+pub fn in_london(take rules: List<Rule>) -> Household {
+  Household { location: london, offset: 0, daylight_saving: uk_saving, rules }
+}
+
+// The UK's clocks change 13 hours after each of these.
+pub const spring = "2027-03-27T12:00Z"
+pub const autumn = "2027-10-30T12:00Z"
+
+// Request 42, from any household whose times are whole minutes. It's version 2 if that has daylight
+// saving.
 pub fn request_from(home: Household, size: Size = 64) -> List<u8> {
-  var bytes = hex("44534b51 0000002a 01")
+  var bytes = hex("44534b51 0000002a")
+  bytes.push(if home.daylight_saving is none { 1 } else { 2 })
   bytes.push(u8(home.rules.size))
   bytes.put_be16(u16.wrap(home.offset / minute))
   bytes.put_be32(u32.wrap(home.location.latitude))
   bytes.put_be32(u32.wrap(home.location.longitude))
   bytes.put_be32(home.vacation.seed)
   bytes.push(u8(home.vacation.variation / minute))
+  if home.daylight_saving is some(yearly) {
+    bytes.push(u8(yearly.saving / minute))
+    for change in [yearly.forward, yearly.back] {
+      bytes.extend([u8(change.month), u8(change.week), u8(Int(change.weekday))])
+      bytes.put_be16(u16.wrap(change.time / minute))
+    }
+  }
+
   for rule in home.rules {
     bytes.push(rule.weekdays)
     for mark in [rule.start, rule.end] {

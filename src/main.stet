@@ -39,13 +39,14 @@ fn answer(datagram: [u8], now: ClockTime) -> List<u8>? {
       and protocol.is_schedule(
         reply,
         protocol.id_of(datagram),
+        protocol.reply_version(datagram),
         household.plan(now, (datagram.size - 29) / 4),
       )
   }
 
   // Any other is told a fault that it really has.
   claim if result is some(reply) and not protocol.is_valid(datagram) {
-    protocol.is_refusal(reply, protocol.id_of(datagram), reply[9])
+    protocol.is_refusal(reply, protocol.id_of(datagram), protocol.reply_version(datagram), reply[9])
       and protocol.has_fault(datagram, reply[9])
   }
 
@@ -73,11 +74,12 @@ fn answer(datagram: [u8], now: ClockTime) -> List<u8>? {
   }
 
   id = try wire.request_id(datagram)
+  version = wire.reply_version(datagram)
   household = wire.decode_request(datagram) catch refusal {
-    return wire.encode_refusal(id, refusal)
+    return wire.encode_refusal(id, version, refusal)
   }
 
-  wire.encode_schedule(id, household.plan(now, wire.room_for_changes(datagram.size)))
+  wire.encode_schedule(id, version, household.plan(now, wire.room_for_changes(datagram.size)))
 }
 
 fn handle_datagram(socket: net.Socket, datagram: Datagram) {

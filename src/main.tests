@@ -3,7 +3,8 @@ import sim
 import time
 import server/scenarios { checkpoint, move_clock, send_sigterm, udp_connect_to, write_bytes }
 import ./fixtures {
-  at, clock, daily, evening_request, hex, is_about, london, new_york, padded, request_from, sydney,
+  at, clock, daily, evening_request, hex, in_london, is_about, london, new_york, padded,
+  request_from, spring, sydney,
 }
 import ./planner { Household }
 import ./rules { Mark, Rule }
@@ -145,7 +146,8 @@ test "the poles and the date line get a schedule, even at the ends of the clock'
 test "a request that's too short, or of another version, is refused" {
   with_server("2027-01-06T12:00:00Z", () => {
     expect send(padded(hex("44534b51 0000002a 01"), 63)) == hex("44534b52 0000002a 01 02")
-    expect send(hex("44534b51 0000002a 02 00")) == hex("44534b52 0000002a 01 01")
+    expect send(hex("44534b51 0000002a 02 00")) == hex("44534b52 0000002a 02 02")
+    expect send(hex("44534b51 0000002a 03 00")) == hex("44534b52 0000002a 01 01")
   })
 }
 
@@ -197,7 +199,7 @@ test "any other fault is named before a distant clock" {
   var request =
     request_from(Household { location: new_york, offset: 300 * minute, rules: [evening, evening] })
   (position, byte, status): (Size, u8, u8) = each(
-    (8, 2, 1),
+    (8, 3, 1),
     (9, 6, 3),
     (63, 1, 3),
     (10, 0x7f, 4),
@@ -206,6 +208,47 @@ test "any other fault is named before a distant clock" {
   )
   request[position] = byte
   expect status_of(request) == status
+}
+
+// In seconds from the request.
+fn times_in(reply: [u8]) -> List<Int> {
+  changes_in(reply).map(change => change.time - Int(reply.be64(12) else panic("no time")))
+}
+
+const six_to_eleven = daily(clock(18), clock(23))
+
+test "a version 2 schedule runs straight through a clock change" {
+  with_server("2027-03-27T12:00:00Z", () => {
+    request = request_from(in_london([six_to_eleven]))
+    expect request[25..36] == hex("3c 03 05 06 00 3c 0a 05 06 00 78")
+
+    reply = send(request)
+    expect reply[..12] == hex("44534b52 0000002a 02 00 0008") and reply[28] == 0
+    expect times_in(reply) == [21_600, 39_600, 104_400, 122_400, 190_800, 208_800, 277_200, 295_200]
+    expect reply.be32(20) == 86_400 and reply.be32(24) == 363_600
+  })
+}
+
+test "version 2 with no saving gets version 1's schedule" {
+  now = at(spring)
+  first = answer(evening_request(), now) else panic("no reply")
+  expect first[8] == 1 and times_in(first)[..4] == [21_296, 39_600, 107_797, 126_000]
+
+  var request = evening_request()[..25] + List.filled(11, u8(0)) + evening_request()[25..53]
+  request[8] = 2
+  expect answer(request, now) == first[..8] + [2] + first[9..]
+}
+
+test "both the standard and the summer clock have to be near solar time, in any season" {
+  (longitude, status) = each((-45_000_000, 0), (-45_000_001, 7), (60_000_000, 0), (60_000_001, 7))
+  home = Household { ..in_london([evening]), location: Location { ..london, longitude } }
+  now = at(each("2027-01-06T12:00Z", "2027-07-06T12:00Z"))
+  var request = request_from(home)
+  expect answer(request, now) is some(reply) and reply[8] == 2 and reply[9] == status
+  expect status_of(request_from(Household { ..home, rules: [six_to_eleven] })) == 0
+
+  request[27] = 6  // There's no sixth week.
+  expect answer(request, now) == hex("44534b52 0000002a 02 08")
 }
 
 test "a datagram that isn't a request gets no reply" {

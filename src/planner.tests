@@ -1,5 +1,7 @@
 import sim
-import ./fixtures { at, clock, daily, is_about, london, reykjavik, tromso, uk_saving }
+import ./fixtures {
+  at, autumn, clock, daily, in_london, is_about, london, reykjavik, spring, tromso,
+}
 import ./schedule { Change }
 import ./units { day, hour, minute }
 
@@ -156,20 +158,12 @@ test "a merged period of three times the variation has the same times in every r
     == [22_021, 26_480, 106_255, 113_486, 194_615, 199_528, 282_329, 286_845]
 }
 
-fn in_london(take rules: List<Rule>) -> Household {
-  Household { location: london, offset: 0, daylight_saving: uk_saving, rules }
-}
-
 // In seconds from the request. The light has to be off when it's made.
 fn Household.times_from(self, now: Str) -> List<Int> {
   plan = @plan(at(now), room: 8)
   expect not plan.is_on
   plan.changes.map(change => change.time - plan.now)
 }
-
-// The clocks change 13 hours after each of these.
-const spring = "2027-03-27T12:00Z"
-const autumn = "2027-10-30T12:00Z"
 
 test "a London light goes off at 23:00 by its clocks on every night of a year" {
   home = in_london([daily(clock(18), clock(23))])

@@ -1,6 +1,7 @@
 // The bytes of requests and replies. README.md describes them for a switch's programmer.
 import cursor { Cursor }
-import ./clocks { ClockOffset }
+import ./clocks { ChangeTime, ClockChange, ClockOffset, DaylightSaving, Saving }
+import ./gregorian { Month, Week, Weekday }
 import ./planner { Household }
 import ./protocol
 import ./rules { Mark, Rule, Shift, TimeOfDay, Weekdays }
@@ -12,7 +13,9 @@ import ./vacation { Vacation }
 // The two differ, so that a forged sender can't make two servers answer each other forever.
 const request_magic = "DSKQ"
 const reply_magic = "DSKR"
-const version: u8 = 1
+
+// Version 2 adds daylight saving to a request.
+pub type Version = u8 where 1 <= it <= 2
 
 // Every version of the protocol begins with the magic, an id, the version and one more byte.
 const prefix_size = 10
@@ -27,6 +30,7 @@ pub const max_request_size = 1200
 // may never light, or never go off.
 const max_clock_distance = 240 * minute
 
+const clock_change_size = 5
 const reply_header_size = 29
 const change_size = 4
 
@@ -40,6 +44,7 @@ pub table Refusal | status: u8 {
   bad_location    | 5
   bad_rule        | 6
   distant_clock   | 7
+  bad_saving      | 8
 }
 
 // Returns none if the datagram isn't a request in any version of this protocol.
@@ -52,15 +57,31 @@ pub fn request_id(datagram: [u8]) -> u32? {
   datagram.be32(4)
 }
 
+// A request of an unknown version is refused in version 1.
+pub fn reply_version(request: [u8]) -> Version {
+  claim result == protocol.reply_version(request)
+
+  if request.get(8) == 2 { 2 } else { 1 }
+}
+
 pub fn decode_request(datagram: [u8]) -> Household fails Refusal {
   claim succeeds == protocol.is_valid(datagram)
   claim if succeeds { protocol.says_household(datagram, result) }
   claim if fails Refusal(refusal) { protocol.has_fault(datagram, refusal.status) }
 
   household = decode_fields(datagram)
-  is_local = household.location.is_clock_within(household.offset, limit: max_clock_distance)
-  if not is_local and household.rules.any(rule => rule.needs_local_clock()) { fail :distant_clock }
+  if not has_local_clock(household) and household.rules.any(rule => rule.needs_local_clock()) {
+    fail :distant_clock
+  }
+
   household
+}
+
+// Both clocks count in every season, so that settings accepted in winter aren't refused in summer.
+fn has_local_clock(household: Household) -> Bool {
+  summer_offset = household.offset + (household.daylight_saving?.saving else 0)
+  household.location.is_clock_within(household.offset, limit: max_clock_distance)
+    and household.location.is_clock_within(summer_offset, limit: max_clock_distance)
 }
 
 fn decode_fields(datagram: [u8]) -> Household fails Refusal {
@@ -68,24 +89,25 @@ fn decode_fields(datagram: [u8]) -> Household fails Refusal {
   claim if succeeds { protocol.says_household(datagram, result) }
   claim if fails Refusal(refusal) { protocol.has_fault_of_form(datagram, refusal.status) }
 
-  if datagram.get(8) != version { fail :unknown_version }
+  version = Version.of(datagram.get(8) else fail :unknown_version) else fail :unknown_version
   if datagram.size < min_request_size { fail :too_short }
 
   var fields = cursor.new(datagram[9..])
-  household = read_household(edit fields) catch cursor.Error(_) { fail :bad_rule_count }
+  household = read_household(edit fields, version) catch cursor.Error(_) { fail :bad_rule_count }
 
   // Anything but padding would be a rule that wasn't counted, and so would never be obeyed.
   if fields.rest.any(byte => byte != 0) { fail :bad_rule_count }
   household
 }
 
-fn read_household(edit fields: Cursor) -> Household {
+fn read_household(edit fields: Cursor, version: Version) -> Household {
   rule_count = fields.u8()
   offset = ClockOffset.of(read_minutes(edit fields)) else fail Refusal.bad_offset
   latitude = Latitude.of(i32.wrap(fields.be32())) else fail Refusal.bad_location
   longitude = Longitude.of(i32.wrap(fields.be32())) else fail Refusal.bad_location
   seed = fields.be32()
   variation = Int(fields.u8()) * minute
+  daylight_saving = if version == 2 { read_daylight_saving(edit fields, offset) } else { none }
 
   var listed = List<Rule>()
   for _ in 0..rule_count { listed.push(read_rule(edit fields)) }
@@ -93,9 +115,34 @@ fn read_household(edit fields: Cursor) -> Household {
   Household {
     location: Location { latitude, longitude },
     offset,
+    daylight_saving,
     rules: listed,
     vacation: Vacation { seed, variation },
   }
+}
+
+// Returns none if the clocks never change.
+fn read_daylight_saving(edit fields: Cursor, offset: ClockOffset) -> DaylightSaving? {
+  seconds = Int(fields.u8()) * minute
+  if seconds == 0 {
+    if fields.bytes(2 * clock_change_size).any(byte => byte != 0) { fail Refusal.bad_saving }
+    return none
+  }
+
+  saving = Saving.of(seconds) else fail Refusal.bad_saving
+  forward = read_clock_change(edit fields) else fail Refusal.bad_saving
+  back = read_clock_change(edit fields) else fail Refusal.bad_saving
+  if not clocks.are_apart(forward.month, back.month) { fail Refusal.bad_saving }
+  if ClockOffset.of(offset + saving) is none { fail Refusal.bad_saving }
+  DaylightSaving { saving, forward, back }
+}
+
+fn read_clock_change(edit fields: Cursor) -> ClockChange? {
+  month = try Month.of(fields.u8())
+  week = try Week.of(fields.u8())
+  weekday = try Weekday.all.get(fields.u8())
+  time = try ChangeTime.of(read_minutes(edit fields))
+  ClockChange { month, week, weekday, time }
 }
 
 fn read_rule(edit fields: Cursor) -> Rule {
@@ -134,7 +181,7 @@ pub fn room_for_changes(request_size: Size) -> Size {
   (request_size - reply_header_size) / change_size
 }
 
-fn reply_prefix(id: u32, status: u8) -> List<u8> {
+fn reply_prefix(id: u32, version: Version, status: u8) -> List<u8> {
   var bytes = copy reply_magic.bytes
   bytes.put_be32(id)
   bytes.push(version)
@@ -142,17 +189,17 @@ fn reply_prefix(id: u32, status: u8) -> List<u8> {
   bytes
 }
 
-pub fn encode_refusal(id: u32, refusal: Refusal) -> List<u8> {
-  claim protocol.is_refusal(result, id, refusal.status)
+pub fn encode_refusal(id: u32, version: Version, refusal: Refusal) -> List<u8> {
+  claim protocol.is_refusal(result, id, version, refusal.status)
 
-  reply_prefix(id, refusal.status)
+  reply_prefix(id, version, refusal.status)
 }
 
-pub fn encode_schedule(id: u32, plan: Schedule) -> List<u8> {
+pub fn encode_schedule(id: u32, version: Version, plan: Schedule) -> List<u8> {
   require plan.changes.size <= 65_535
-  claim protocol.is_schedule(result, id, plan)
+  claim protocol.is_schedule(result, id, version, plan)
 
-  var bytes = reply_prefix(id, status_ok)
+  var bytes = reply_prefix(id, version, status_ok)
   bytes.put_be16(u16(plan.changes.size))
   bytes.put_be64(u64.wrap(plan.now))  // The field is signed, in two's complement.
   bytes.put_be32(u32(plan.ask_again() - plan.now))

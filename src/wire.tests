@@ -1,4 +1,6 @@
-import ./fixtures { clock, daily, evening_request, hex, london, padded, sydney }
+import ./fixtures {
+  clock, daily, evening_request, hex, in_london, london, padded, request_from, sydney,
+}
 import ./units { hour }
 
 // The evening request, with some of its bytes replaced. Its rule has no weekdays, so that any
@@ -52,4 +54,68 @@ test "each number is accepted at the end of its range, and refused just past it"
   }
 
   panic("it wasn't refused")
+}
+
+test "every field of daylight saving is read" {
+  header = hex("44534b51 00000001 02 01 0258 fdfb3400 09034554 00000000 00")
+  expect decode_request(padded(header + hex("1e 0a0100ffc4 04050610e0 7f 000438 000564")))
+    == Household {
+      location: sydney,
+      offset: 10 * hour,
+      daylight_saving: DaylightSaving {
+        saving: 30 * minute,
+        forward: ClockChange { month: 10, week: 1, weekday: :monday, time: -hour },
+        back: ClockChange { month: 4, week: 5, weekday: :sunday, time: 72 * hour },
+      },
+      rules: [daily(clock(18), clock(23))],
+    }
+}
+
+// Returns why London's version 2 request is refused, once some of its bytes are replaced.
+fn refusal_with(at: Size, replacement: Str, size: Size = 64) -> Refusal? {
+  var bytes = request_from(in_london([daily(clock(18), clock(23))]), size)
+  for i, byte in hex(replacement) { bytes[at + i] = byte }
+
+  _ = decode_request(bytes) catch refusal { return refusal }
+  none
+}
+
+test "each field of a clock change is accepted at the end of its range, and refused just past it" {
+  (field, last, past): (Size, Str, Str) = each(
+    (0, "01", "00"),
+    (0, "0c", "0d"),
+    (1, "01", "00"),
+    (1, "05", "06"),
+    (2, "06", "07"),
+    (3, "10e0", "10e1"),
+    (3, "fa60", "fa5f"),
+  )
+  at = each(26, 31) + field
+  expect refusal_with(at, last) is none and refusal_with(at, past) == :bad_saving
+}
+
+test "a saving is at most two hours, and can't put the clocks over 14 hours ahead" {
+  expect refusal_with(25, "78") is none and refusal_with(25, "79") == :bad_saving
+  expect refusal_with(10, "030c") is none and refusal_with(10, "030d") == :bad_saving
+  expect refusal_with(10, "0349") == :bad_offset
+}
+
+test "with no saving, all ten bytes have to be zero" {
+  expect refusal_with(25, "00") == :bad_saving
+  expect refusal_with(25, "00".repeat(11)) is none
+
+  zeros = each(1..=10)
+  expect refusal_with(25, "00".repeat(zeros) + "01" + "00".repeat(10 - zeros)) == :bad_saving
+}
+
+test "the two changes can't be in the same month, or in neighboring ones" {
+  (forward, back) = (each(1..=12), each(1..=12))
+  is_refused = [0, 1, 11].has((back - forward).floor_mod(12))
+  expect refusal_with(26, "{forward.hex(2)} 0506003c {back.hex(2)}")
+    == if is_refused { :bad_saving } else { none }
+}
+
+test "version 2 has room for four rules in 64 bytes, and for 166 in 1,200" {
+  expect refusal_with(9, "04") is none and refusal_with(9, "05") == :bad_rule_count
+  expect refusal_with(9, "a6", 1200) is none and refusal_with(9, "a7", 1200) == :bad_rule_count
 }
