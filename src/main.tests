@@ -2,15 +2,16 @@
 import sim
 import time
 import server/scenarios { checkpoint, move_clock, send_sigterm, udp_connect_to, write_bytes }
+import ./clocks { DaylightSaving }
 import ./fixtures {
   at, clock, daily, evening_request, hex, in_london, is_about, london, new_york, padded,
-  request_from, spring, sydney,
+  request_from, spring, sunday, sydney, sydney_saving,
 }
 import ./planner { Household }
 import ./rules { Mark, Rule }
 import ./schedule { Change }
 import ./sun { Location }
-import ./units { minute }
+import ./units { hour, minute }
 
 with scenarios
 
@@ -28,8 +29,10 @@ fn send(datagram: [u8], client: Str = "switch") -> List<u8> {
   write_bytes(client, datagram, 100ms).bytes()
 }
 
+fn time_of(reply: [u8]) -> Int { Int.wrap(reply.be64(12) else panic("no time")) }
+
 fn changes_in(reply: [u8]) -> List<Change> {
-  now = Int(reply.be64(12) else panic("no time"))
+  now = time_of(reply)
   reply[29..].chunks(4).map(bytes => Change {
     time: now + ((bytes.be32(0) else panic("a short change")) & 0xff_ffff),
     is_on: bytes[0] == 1,
@@ -212,7 +215,7 @@ test "any other fault is named before a distant clock" {
 
 // In seconds from the request.
 fn times_in(reply: [u8]) -> List<Int> {
-  changes_in(reply).map(change => change.time - Int(reply.be64(12) else panic("no time")))
+  changes_in(reply).map(change => change.time - time_of(reply))
 }
 
 const six_to_eleven = daily(clock(18), clock(23))
@@ -227,6 +230,95 @@ test "a version 2 schedule runs straight through a clock change" {
     expect times_in(reply) == [21_600, 39_600, 104_400, 122_400, 190_800, 208_800, 277_200, 295_200]
     expect reply.be32(20) == 86_400 and reply.be32(24) == 363_600
   })
+}
+
+fn reply_to(home: Household, now: ClockTime, size: Size = 64) -> List<u8> {
+  answer(request_from(home, size), now) else panic("no reply")
+}
+
+test "a full reply in winter already has the summer's clock times" {
+  reply = reply_to(in_london([six_to_eleven]), 1_799_236_800, size: 1200)
+  expect times_in(reply).size == 292 and times_in(reply).last() == 12_564_000
+  expect reply.be32(24) == 12_632_400
+}
+
+test "Sydney's clocks go back in April" {
+  home = Household {
+    location: sydney,
+    offset: 10 * hour,
+    daylight_saving: sydney_saving,
+    rules: [six_to_eleven],
+  }
+
+  expect times_in(reply_to(home, 1_806_710_400))[..4] == [25_200, 43_200, 115_200, 133_200]
+}
+
+test "Lord Howe Island's clocks go forward by half an hour" {
+  home = Household {
+    location: Location { latitude: -31_550_000, longitude: 159_080_000 },
+    offset: 630 * minute,
+    daylight_saving: DaylightSaving {
+      saving: 30 * minute,
+      forward: sunday(10, 1, 120),
+      back: sunday(4, 1, 120),
+    },
+    rules: [six_to_eleven],
+  }
+
+  expect times_in(reply_to(home, 1_822_435_200))[..4] == [27_000, 45_000, 111_600, 129_600]
+}
+
+test "New York's clocks go forward on the second Sunday of March, in a leap year too" {
+  home = Household {
+    location: new_york,
+    offset: -5 * hour,
+    daylight_saving: DaylightSaving {
+      saving: hour,
+      forward: sunday(3, 2, 120),
+      back: sunday(11, 1, 120),
+    },
+    rules: [six_to_eleven],
+  }
+
+  expect times_in(reply_to(home, 1_836_388_800))[..4] == [39_600, 57_600, 122_400, 140_400]
+}
+
+test "Nuuk's clocks jump on the evening before the date that names the change" {
+  home = Household {
+    location: Location { latitude: 64_180_000, longitude: -51_720_000 },
+    offset: -2 * hour,
+    daylight_saving: DaylightSaving {
+      saving: hour,
+      forward: sunday(3, 5, -60),
+      back: sunday(10, 5, 0),
+    },
+    rules: [Rule { weekdays: 0x20, start: clock(18), end: clock(23, 30) }],
+  }
+
+  reply = reply_to(home, at(spring))
+  expect reply[28] == 0 and times_in(reply)[..2] == [28_800, 46_800]
+}
+
+test "the most extreme daylight saving gets a schedule, even at the ends of the clock's range" {
+  (first, last) = (sunday(1, 1, -1440), sunday(each(3, 11), 5, 4320))
+  (forward, back) = each((first, last), (last, first))
+  home = Household {
+    ..in_london([six_to_eleven]),
+    offset: each(-12 * hour, 12 * hour),
+    daylight_saving: DaylightSaving { saving: 2 * hour, forward, back },
+  }
+
+  reply = reply_to(home, each(-576_460_752_304, -1, 576_460_752_303), size: 1200)
+  expect reply[9] == 0 and changes_in(reply).size == 292
+}
+
+test "any version 2 request gets a reply that fits, at any time" (now: Moment) {
+  var request = request_from(in_london([evening]))
+  for _ in 0..2 { request[9 + Sim.below(35)] = u8(Sim.below(256)) }
+
+  expect answer(request, now.seconds()) is some(reply)
+    and reply.size <= request.size
+    and reply[8] == 2
 }
 
 test "version 2 with no saving gets version 1's schedule" {

@@ -6,21 +6,27 @@ import settings
 import tasks
 import unix
 
-const switches = 20
+const switches = 40  // Half of them use each version.
 const requests_each = 50
 
-// It's 1,200 bytes with 167 rules, from Tromsø on vacation. Each rule lights its own four minutes
-// of every day, so there are far more changes than fit.
-fn largest_request(id: u32) -> List<u8> {
+// A request from Tromsø on vacation, up to its rules. It counts as many as fit in 1,200 bytes.
+fn header(id: u32, version: u8) -> List<u8> {
   var bytes = copy "DSKQ".bytes
   bytes.put_be32(id)
-  bytes.extend([1, 167])
+  bytes.extend([version, if version == 1 { 167 } else { 166 }])
   bytes.put_be16(60)
   bytes.put_be32(69_649_200)
   bytes.put_be32(18_955_300)
   bytes.put_be32(id)
   bytes.push(255)
-  for rule in 0..167 {
+  if version == 2 { bytes.extend([60, 3, 5, 6, 0, 120, 10, 5, 6, 0, 180]) }
+  bytes
+}
+
+// Each rule lights its own four minutes of every day, so there are far more changes than fit.
+fn largest_request(id: u32, version: u8) -> List<u8> {
+  var bytes = header(id, version)
+  for rule in 0..Int(bytes[9]) {
     bytes.extend([0x7f, 0])
     bytes.put_be16(u16(8 * rule))
     bytes.push(0)
@@ -31,11 +37,11 @@ fn largest_request(id: u32) -> List<u8> {
   bytes
 }
 
-// The same household, with 167 overlapping rules for nights and days, in no order. They keep the
-// light on, so all of them are sorted and merged for each of 180 days.
-fn slowest_request(id: u32) -> List<u8> {
-  var bytes = copy largest_request(id)[..25]
-  for rule in 0..167 {
+// These are overlapping rules for nights and days, in no order. They keep the light on, so all of
+// them are sorted and merged for each of 180 days.
+fn slowest_request(id: u32, version: u8) -> List<u8> {
+  var bytes = header(id, version)
+  for rule in 0..Int(bytes[9]) {
     bytes.extend([0x7f, u8(2 - rule % 2)])
     bytes.put_be16(u16.wrap(37 * rule * rule % 1441 - 720))
     bytes.push(u8(1 + rule % 2))
@@ -56,8 +62,9 @@ fn ask(socket: net.Socket, request: [u8]) -> List<u8> {
   reply
 }
 
-fn check_reply(reply: [u8], id: u32) {
+fn check_reply(reply: [u8], id: u32, version: u8) {
   if not reply.starts_with("DSKR") or reply.be32(4) != id { panic("not this request's reply") }
+  if reply.get(8) != version { panic("not this request's version") }
   if reply.size != 1197 or reply[9] != 0 or reply.be16(10) != 292 { panic("not a full schedule") }
 
   var state = reply[28], seconds = u32(0)
@@ -69,18 +76,18 @@ fn check_reply(reply: [u8], id: u32) {
   }
 }
 
-fn play_switch(port: net.Port, number: Int) {
+fn play_switch(port: net.Port, number: Int, version: u8) {
   :ok(socket) = Udp.connect("127.0.0.1", port) else panic("no socket")
 
   // If this got a reply, it would arrive in place of the first real one.
-  _ = Udp.write(socket, largest_request(0) + [0])
+  _ = Udp.write(socket, largest_request(0, version) + [0])
 
   for turn in 1..=requests_each {
     id = u32(number * requests_each + turn)
-    check_reply(ask(socket, largest_request(id)), id)
+    check_reply(ask(socket, largest_request(id, version)), id, version)
   }
 
-  reply = ask(socket, slowest_request(u32(number)))
+  reply = ask(socket, slowest_request(u32(number), version))
   if reply.size != 29 or reply.be32(24) != 15_552_000 or reply[28] != 1 {
     panic("not on for 180 days")
   }
@@ -94,7 +101,7 @@ fn main() {
     else panic("the server didn't start")
   if Exec.stream(server, :output)?.next() is none { panic("the server didn't start") }
 
-  _ = tasks.map_index(switches, number => play_switch(port, number))
+  _ = tasks.map_index(switches, number => play_switch(port, number, version: u8(1 + number % 2)))
 
   // On Windows, :term is a kill.
   stopped = exec.stop(server, :term, 10s)
