@@ -46,6 +46,82 @@ spec fn Household.change_after(self, time: Int, latest: Int) -> Int {
   if @wants_change(time + 1) { time + 1 } else { @change_after(time + 1, latest) }
 }
 
+// ## What a clock change does to a rule
+
+// The same date, for a household whose clocks stay on standard time.
+spec fn Household.standard_date(self, number: Int) -> Date {
+  require -last_number <= number <= last_number
+
+  date_numbered(@location, @offset, none, number)
+}
+
+// A mark that would be at `standard` with no daylight saving is at `time`. A clock time is when the
+// household's clocks first show what a standard clock would, and the sun's times don't move.
+spec fn Household.puts(self, mark: Mark, standard: Int, time: Int) -> Bool {
+  match mark {
+    :clock(_) => clocks.first_shows(@offset, @daylight_saving, standard + @offset, time)
+    :sunrise(_) | :sunset(_) => time == standard
+  }
+}
+
+// So standard time decides a rule's dates, and only its clock times move.
+pub proof fn rules_follow_the_clocks(home: Household, rule: Rule, number: Int) {
+  require -last_number <= number <= last_number
+
+  spec period = rule.period(home.date(number))
+  spec standard = rule.period(home.standard_date(number))
+  claim home.date(number).weekday == home.standard_date(number).weekday
+  claim home.puts(rule.start, standard.start, period.start)
+  claim home.puts(rule.end, standard.end, period.end)
+
+  if rule.start is :clock(start) {
+    calendar.clock_times_follow_the_clocks(
+      home.location, home.offset, home.daylight_saving, number, start,
+    )
+  }
+
+  if rule.end is :clock(end) {
+    calendar.clock_times_follow_the_clocks(
+      home.location, home.offset, home.daylight_saving, number, end,
+    )
+    calendar.clock_times_follow_the_clocks(
+      home.location,
+      home.offset,
+      home.daylight_saving,
+      number,
+      day + end,
+    )
+  }
+}
+
+// Once a rule has gone off, it stays off for that date, even if the clocks go back.
+pub proof fn no_rule_lights_twice(home: Household, rule: Rule, number: Int, on: Int, off: Int) {
+  require -last_number <= number <= last_number, on < off
+  require rule.lights(home.date(number), on), not rule.lights(home.date(number), off)
+  claim every later: Int {
+    if later > off { not rule.lights(home.date(number), later) }
+  }
+}
+
+// If one rule would end at a clock time just as another starts, they still meet, even in a skipped
+// or a repeated hour. The two may belong to different dates.
+pub proof fn no_gap_opens(
+  home: Household,
+  first: Rule,
+  first_number: Int,
+  second: Rule,
+  second_number: Int,
+) {
+  require -last_number <= first_number <= last_number, -last_number <= second_number <= last_number
+  require first.end is :clock(_), second.start is :clock(_)
+  require first.period(home.standard_date(first_number)).end
+    == second.period(home.standard_date(second_number)).start
+  claim first.period(home.date(first_number)).end == second.period(home.date(second_number)).start
+
+  rules_follow_the_clocks(home, first, first_number)
+  rules_follow_the_clocks(home, second, second_number)
+}
+
 // ## What a vacation makes of that
 
 // When the light makes the change that the rules want at `time`.

@@ -109,20 +109,29 @@ fn read_household(edit fields: Cursor, version: Version) -> Household {
   variation = Int(fields.u8()) * minute
   daylight_saving = if version == 2 { read_daylight_saving(edit fields, offset) } else { none }
 
-  var listed = List<Rule>()
-  for _ in 0..rule_count { listed.push(read_rule(edit fields)) }
-
   Household {
     location: Location { latitude, longitude },
     offset,
     daylight_saving,
-    rules: listed,
+    rules: read_rules(edit fields, rule_count),
     vacation: Vacation { seed, variation },
   }
 }
 
 // Returns none if the clocks never change.
 fn read_daylight_saving(edit fields: Cursor, offset: ClockOffset) -> DaylightSaving? {
+  claim if offset % 60 == 0 {
+    succeeds == protocol.is_daylight_saving(old fields.rest, 0, offset / 60)
+  }
+
+  claim if succeeds {
+    protocol.says_daylight_saving(old fields.rest, 0, result)
+      and fields.rest == (old fields.rest)[11..]
+  }
+
+  claim if fails Refusal(refusal) { refusal == :bad_saving }
+  claim if fails cursor.Error(_) { (old fields.rest).size < 11 }
+
   seconds = Int(fields.u8()) * minute
   if seconds == 0 {
     if fields.bytes(2 * clock_change_size).any(byte => byte != 0) { fail Refusal.bad_saving }
@@ -143,6 +152,30 @@ fn read_clock_change(edit fields: Cursor) -> ClockChange? {
   weekday = try Weekday.all.get(fields.u8())
   time = try ChangeTime.of(read_minutes(edit fields))
   ClockChange { month, week, weekday, time }
+}
+
+fn read_rules(edit fields: Cursor, count: u8) -> List<Rule> {
+  claim if succeeds {
+    result.size == count
+      and fields.rest == (old fields.rest)[7 * Int(count)..]
+      and every i, rule in result {
+        protocol.is_rule(old fields.rest, 7 * i)
+          and protocol.says_rule(old fields.rest, 7 * i, rule)
+      }
+  }
+
+  claim if fails Refusal(refusal) {
+    refusal == :bad_rule and any i in 0..Int(count) {
+      7 * i < (old fields.rest).size and not protocol.is_rule(old fields.rest, 7 * i)
+    }
+  }
+
+  claim if fails cursor.Error(_) { (old fields.rest).size < 7 * Int(count) }
+
+  var listed = List<Rule>()
+  for _ in 0..count { listed.push(read_rule(edit fields)) }
+
+  listed
 }
 
 fn read_rule(edit fields: Cursor) -> Rule {
