@@ -22,6 +22,6 @@ These hold for both versions of the protocol.
 - A date on which the sun is down at solar noon counts as polar night. Near a pole it can rise or set at any hour, so that can put a sunrise or a sunset half a day out within 6 km of one, and about two hours out at 22 km.
 - Shifts apply to a polar stand-in too. So "half an hour before sunset until sunrise" lights half an hour of each night under the midnight sun.
 - A change at the very second of a request is part of the present state.
-- A request with several faults is told of one: its version, then its size, then the first in the order of its bytes. So status 8 comes after a bad offset or location, and before a bad rule or a wrong number of rules.
+- A request with several faults is told of the first in this order: version, size, offset, location, daylight saving, and then its rules or their number. So an offset of 841 gets status 4, whatever its saving.
 - A rule with no weekdays is accepted and does nothing. With no rules, the light is off.
 - A vacation varies the periods after they're merged, so rules that touch never open a gap. A change moves at most a third of the way into the period or gap beside it. Each end of a lit period also moves outward by at most a third of that period's length. Thirds are rounded down to a second, and changes spread over all that these limits allow.

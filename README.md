@@ -1,6 +1,6 @@
 # Dusk Schedule for Switches
 
-A UDP server that lets a cheap wall switch follow the seasons. The switch sends its location, clock offset and rules, such as "on from half an hour before sunset until eleven". It gets back its present state, as many changes as fit, up to 180 days ahead, and a time to ask again. It needs no calendar, and only has to count seconds.
+A UDP server that lets a cheap wall switch follow the seasons. The switch sends its location, its clock offset, when its clocks change, and its rules, such as "on from half an hour before sunset until eleven". It gets back its present state, as many changes as fit, up to 180 days ahead, and a time to ask again. It needs no calendar, sends the same request all year, and only has to count seconds.
 
     stet build
     tmp/main --listen 127.0.0.1:7878
@@ -10,7 +10,8 @@ The server saves nothing, and stops on SIGTERM. Keep its clock right, since ever
 ```python
 import socket, struct, time
 
-request = struct.pack(">4sIBBhiiIB", b"DSKQ", 42, 1, 1, 0, 51_507_400, -127_800, 0, 0)
+request = struct.pack(">4sIBBhiiIB", b"DSKQ", 42, 2, 1, 0, 51_507_400, -127_800, 0, 0)
+request += struct.pack(">BBBBhBBBh", 60, 3, 5, 6, 60, 10, 5, 6, 120)  # The UK's daylight saving
 request += struct.pack(">BBhBh", 0x7F, 2, -30, 0, 23 * 60)
 switch = socket.socket(socket.AF_INET, socket.SOCK_DGRAM)
 switch.settimeout(2)
@@ -21,7 +22,7 @@ now, ask_again, covered, state = struct.unpack_from(">qIIB", reply, 12)
 print("on" if state else "off", "now; ask again in", ask_again, "s")
 for (change,) in struct.iter_unpack(">I", reply[29:]):
     when = time.gmtime(now + (change & 0xFFFFFF))
-    print(time.strftime("%a %H:%M:%S", when), "on" if change >> 24 else "off")
+    print(time.strftime("%a %H:%M:%S UTC", when), "on" if change >> 24 else "off")
 ```
 
 ## The protocol
@@ -31,14 +32,34 @@ Numbers are big-endian. A **request** is one datagram of 64 to 1,200 bytes. A re
 |-|-|-|
 | 0 | 4 bytes | `DSKQ` |
 | 4 | u32 | An id, which the reply repeats. Use a new random one each time, and ignore other replies |
-| 8 | u8 | The version, 1 |
-| 9 | u8 | The number of rules. Up to 167 fit |
-| 10 | i16 | Minutes that the household's clocks are ahead of UTC, from -720 to 840 |
+| 8 | u8 | The version, 2 |
+| 9 | u8 | The number of rules. Up to 166 fit |
+| 10 | i16 | The standard (winter) offset: minutes that the household's clocks are ahead of UTC, from -720 to 840 |
 | 12 | i32 | Latitude, in millionths of a degree north |
 | 16 | i32 | Longitude, in millionths of a degree east |
 | 20 | u32 | The vacation seed. Keep it the same, and different from the neighbors' |
 | 24 | u8 | Minutes by which a vacation may move each change, either way. 0 at home |
-| 25 | 7 bytes each | The rules, and then zeros |
+| 25 | u8 | The saving: minutes that the clocks go forward, from 0 to 120 |
+| 26 | 5 bytes | When they go forward |
+| 31 | 5 bytes | When they go back |
+| 36 | 7 bytes each | The rules, and then zeros |
+
+Each **when** is:
+- a u8 month, from 1 to 12
+- a u8 week: 1 to 4 for the month's first to fourth such weekday, or 5 for its last
+- a u8 weekday, from 0 for Monday to 6 for Sunday
+- an i16 of minutes after the midnight that begins that date, from -1440 to 4320, as the clocks read just before they change.
+
+Both repeat every year of the Gregorian calendar, and either may come first in the year. If the clocks never change, send a saving of 0 and ten zeros.
+
+| Place | Offset | Saving | Forward | Back |
+|-|-|-|-|-|
+| The UK | 0 | 60 | 3, 5, 6, 60 | 10, 5, 6, 120 |
+| Central Europe | 60 | 60 | 3, 5, 6, 120 | 10, 5, 6, 180 |
+| New York | -300 | 60 | 3, 2, 6, 120 | 11, 1, 6, 120 |
+| Sydney | 600 | 60 | 10, 1, 6, 120 | 4, 1, 6, 180 |
+
+**Version 1** has no daylight saving. Its rules begin at byte 25, and up to 167 fit. It gets the same schedule as version 2 with a saving of 0.
 
 A **rule** is a u8 of the weekdays to which it applies (Monday is 0x01 and Sunday 0x40), a start and an end. Each of those is a u8 kind and an i16 of minutes. Kind 0 is the clock, from 0 to 1439 after midnight. Kind 1 is sunrise and kind 2 is sunset, from -720 before to 720 after.
 
@@ -46,7 +67,7 @@ A **rule** is a u8 of the weekdays to which it applies (Monday is 0x01 and Sunda
 |-|-|-|
 | 0 | 4 bytes | `DSKR` |
 | 4 | u32 | The request's id |
-| 8 | u8 | The version, 1 |
+| 8 | u8 | The version: 2 if the request's is, and otherwise 1 |
 | 9 | u8 | The status. Unless it's 0, the reply ends here |
 | 10 | u16 | The number of changes |
 | 12 | i64 | The server's Unix time. The seconds below count from it |
@@ -55,13 +76,18 @@ A **rule** is a u8 of the weekdays to which it applies (Monday is 0x01 and Sunda
 | 28 | u8 | The present state: 1 for on, 0 for off |
 | 29 | 4 bytes each | The changes: a u8 of the new state, and a u24 of seconds |
 
-The status is 1 for an unknown version, 2 for a request under 64 bytes, 3 if the number of rules doesn't match the bytes, 4 for a bad offset, 5 for a bad location, 6 for a bad rule and 7 for a distant clock. A datagram that's under 10 bytes, is over 1,200 or doesn't begin with `DSKQ` gets no reply.
+The status is 1 for any version but 1 or 2, 2 for a request under 64 bytes, 3 if the number of rules doesn't match the bytes, 4 for a bad offset, 5 for a bad location, 6 for a bad rule, 7 for a distant clock and 8 for bad daylight saving. A datagram that's under 10 bytes, is over 1,200 or doesn't begin with `DSKQ` gets no reply.
 
 A request gets status 7 when it has no other fault, and both of these are true:
 - Some rule with at least one weekday has a clock time at one end, and sunrise or sunset at the other.
-- The clock is more than 240 minutes from mean solar time, which is four minutes ahead of UTC for each degree east. That's measured without rounding, the shorter way around a 24-hour dial.
+- The standard or the summer clock is more than 240 minutes from mean solar time, which is four minutes ahead of UTC for each degree east. That's measured without rounding, the shorter way around a 24-hour dial. Both clocks count in every season, so settings that are accepted in winter aren't refused in summer.
 
-If no reply comes, keep following the last schedule, and retry at growing intervals. Ask at once when the rules or the clock offset change.
+Status 8 is for a saving of 0 with any of its ten bytes set. With any other saving, it's for one of these:
+- The saving, or a field of either change, is out of range.
+- The two months are the same or neighbors, as December and January are.
+- The offset plus the saving is over 840.
+
+If no reply comes, keep following the last schedule, and retry at growing intervals. Ask at once when the rules or the settings change.
 
 ## What rules mean
 The light is on whenever any rule has it on. A rule applies to each date that has one of its weekdays, and takes its start and its end from that date. But these take their end from the next date:
@@ -71,21 +97,29 @@ The light is on whenever any rule has it on. A rule applies to each date that ha
 | a clock time | the same or an earlier clock time |
 | a clock time of 12:00 or later | sunrise |
 | sunrise | a clock time before 03:00 |
-| sunset | a clock time before noon, both by the clock and by mean solar time |
+| sunset | a clock time before noon, both by the standard clock and by mean solar time |
 | sunset | sunrise |
 
 A date's sunrise and sunset are those on either side of its solar noon. Either one, or a shift from it, can fall across midnight, and it still belongs to that date. So in a northern summer, Monday's "an hour before sunrise until 08:00" can start late on Sunday.
 
 If the sun puts a rule's start after its end, the rule does nothing that day. When the sun doesn't rise, sunrise and sunset are both at solar noon. When it doesn't set, both are at solar midnight.
 
+With daylight saving:
+- A clock time on a date is the first moment at which the household's clocks show that date and time, or a later one. So a skipped time is the moment of the jump, and a repeated time is its first occurrence. A period that's left with no length does nothing.
+- Sunrise, sunset and shifts from them don't move.
+- The standard offset decides, all year, which date has which sunrise and sunset, and whether a rule ends on the next date.
+- Periods are merged, and varied for a vacation, after that. Their lengths are in elapsed seconds.
+- A schedule runs straight through any clock changes, and lists nothing extra for them.
+
 Send the household's local offset. With a clock from a distant time zone, a rule that mixes the clock and the sun might never light, or never go off, so it's refused with status 7. That holds at every latitude, so a polar station that keeps a distant zone's time has to send its rules in a nearer one's.
 
 ## Limits
 - **A rule's wording decides the day on which it ends,** and never where the sun is that day. Near the divide at noon, that can surprise: in Tokyo "sunset until 11:45" never lights, and in Nome at midwinter "12:00 until sunrise" never goes off.
 - **The polar stand-ins count as a sunrise and a sunset.** So "sunset until 02:00" lights two hours of Vardø's midnight sun.
-- **One offset holds for a whole reply,** even one that runs past a change to or from daylight saving. Until the switch asks again with its new offset, its clock times are an hour out.
+- **A switch needs new settings if the law changes.** The server knows no time zones, and follows the dates that it's sent.
+- **Clocks that follow no such yearly rule, like Morocco's, aren't covered.** There, and in version 1, one offset holds for a whole reply. After the clocks change, a switch's clock times are out until it asks again with its new offset.
 - **Nothing is signed or encrypted.** Someone on the path can read a home's location, see that it's in vacation mode, and forge a reply.
-- **Floods are for the network to prevent.** There's no quota, so a sender that's faster than the server crowds out the rest until it stops. That takes about 300 of the slowest requests a second. Switches keep their last schedule meanwhile.
+- **Floods are for the network to prevent.** There's no quota, so a sender that's faster than the server crowds out the rest until it stops. That takes about 350 of the slowest requests a second. Switches keep their last schedule meanwhile.
 
 ## What's proved, and what's tested
 Proved, from a datagram's bytes to its reply's, for any time within 18,000 years of 1970:
@@ -93,6 +127,8 @@ Proved, from a datagram's bytes to its reply's, for any time within 18,000 years
 - A datagram gets at most one reply, which goes to its sender and is no larger than it was. One that isn't a request gets none.
 - Changes strictly alternate from the present state, in time order. A schedule runs up to the first change that doesn't fit, or for 180 days if that's sooner. It lists every change before its end, and not one at that very second. The time to ask again is halfway through the schedule, or in a day if that's sooner. It's always in the future, and before the schedule runs out.
 - At home, a switch that obeys its schedule is on exactly when one of its rules says so. That counts every date, with its weekday, and the start and end that "What rules mean" gives each kind of rule.
+- A rule's clock times follow the clocks that the request describes, on every date: each is the first moment at which they show it, or anything later. Daylight saving doesn't move the sun's times, or change the dates on which a rule starts and ends.
+- A rule never lights twice for one date. If one rule ends at the clock time at which another starts, they still meet when the clocks change.
 - On vacation, the changes are exactly those that the rules want, each moved by no more than the variation. None is added, dropped or swapped, and a period or a gap keeps at least a third of its length. Each end of a merged lit period moves by at most a third of its length, so it's never more than five thirds as long as the rules asked. A change can be moved across the beginning or the end of a schedule.
 - Asking again changes nothing: where two schedules for the same settings overlap, they have the same states and changes, on vacation too.
 - A rule from sunset until a clock time leaves the light off from its ending time until it starts on the next date, however late the sun sets. Only another rule can light it in between. On vacation, it can go off later and come on earlier, by up to the variation.
@@ -105,16 +141,17 @@ Checked on every call: that a sundial is within 30 minutes of mean solar time. I
 Only tested:
 - The sun's position. Its times are within a minute of five well-known solstice times, and of a second formula up to 60° from the equator until 2100. Beyond 60°, its height agrees with that formula's to 0.05° through 2027, or 0.25° at the poles themselves. That can be a large error in time on days when the sun barely crosses the horizon.
 - That a vacation's changes spread over all that its limits allow, and differ from seed to seed.
-- That the sun's times and a vacation's draws stay the same from one release to the next.
+- That the sun's times and a vacation's draws stay the same from one release to the next, and so that version 1 gets the replies that it always has.
+- That the months have their real lengths. They agree with std's calendar for the years 0 to 9999.
 - Receiving datagrams, serving many switches at once, outlasting a network error, and stopping.
 
 ## The code
-In src/, main has the socket and wire the bytes. planner joins the rest, in this order: sun, calendar, rules, periods (merging), vacation and schedule. Two files only define what's claimed: protocol has the tables of bytes, and promises has what a household's light should do, with its lemmas in src/proofs/. test/run.stet tries the built server.
+In src/, main has the socket and wire the bytes. planner joins the rest, in this order: sun, clocks (daylight saving, on gregorian's dates), calendar, rules, periods (merging), vacation and schedule. Two files only define what's claimed: protocol has the tables of bytes, and promises has what a household's light should do, with its lemmas in src/proofs/. test/run.stet tries the built server.
 
-The server uses one core and about 3 MB. A request's work grows with the days that its schedule covers. These rates were measured over the loopback address:
+The server uses one core and about 3 MB. A request's work grows with the days that its schedule covers. These are replies a second, measured over the loopback address with about eight requests waiting:
 
-| Request | Replies a second |
-|-|-|
-| One daily rule in 64 bytes, which covers four days | about 7,000 |
-| One daily rule in 1,200 bytes, which covers 146 days | about 500 |
-| The slowest found: 167 sunrise and sunset rules in no order, which keep the light on for all 180 days | about 300 |
+| Request | Version 1 | Version 2, with daylight saving |
+|-|-|-|
+| One daily rule in 64 bytes, which covers four days | about 6,000 | about 6,000 |
+| One daily rule in 1,200 bytes, which covers 146 days | about 450 | about 450 |
+| The slowest found: as many rules as fit, in no order, which keep the light on for all 180 days | about 350 | about 350 |
