@@ -42,6 +42,8 @@ pub fn clock(hours: Int, minutes: Int = 0) -> Mark { :clock(hours * hour + minut
 
 pub fn daily(start: Mark, end: Mark) -> Rule { Rule { weekdays: 0b111_1111, start, end } }
 
+pub fn marked(rule: Rule) -> Rule { Rule { ..rule, skips_short: true } }
+
 pub fn hex(text: Str) -> List<u8> { codec.from_hex(text.replace(" ", "")) else panic("bad hex") }
 
 pub fn padded(take bytes: List<u8>, size: Size = 64) -> List<u8> {

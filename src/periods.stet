@@ -4,6 +4,8 @@ import ./units { eon }
 // It includes its start and not its end, so it's empty unless it ends after it starts.
 pub data Period { start: Int, end: Int }
 
+pub fn Period.length(self) -> Int { @end - @start }
+
 pub spec fn is_lit(periods: [Period], time: Int) -> Bool {
   any period in periods { period.start <= time < period.end }
 }

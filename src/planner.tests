@@ -1,6 +1,6 @@
 import sim
 import ./fixtures {
-  at, autumn, clock, daily, in_london, is_about, london, reykjavik, spring, tromso,
+  at, autumn, clock, daily, in_london, is_about, london, marked, reykjavik, spring, tromso,
 }
 import ./schedule { Change }
 import ./units { day, hour, minute }
@@ -59,7 +59,12 @@ test "an evening rule never lights the small hours, at any latitude in any week"
 // A slow model, which takes every date of the longest schedule at once, and ten more on each side.
 fn Household.all_periods_around(self, now: ClockTime) -> List<Period> {
   dates = calendar.dates(@location, @offset, @daylight_saving, now - 10 * day, now + 190 * day)
-  @vacation.vary(periods.merge(rules.periods_on(@rules, dates)))
+  lit = @rules.flat_map(rule => {
+    unmarked = rules.periods_on([Rule { ..rule, skips_short: false }], dates)
+    unmarked.filter(period => not rule.skips_short or period.end - period.start >= 600)
+  })
+
+  @vacation.vary(periods.merge(lit))
 }
 
 // Each period's edges are tried, for far more dates than the planner looks at.
@@ -230,4 +235,11 @@ test "a vacation varies the times that the clock change has moved" {
   expect Household { ..home, vacation: Vacation { seed: 9, variation: 30 * minute } }.times_from(
     spring
   ) == [22_975, 40_589, 103_410, 123_490, 189_689, 208_297, 278_778, 293_787]
+}
+
+test "a marked rule is measured in elapsed seconds when the clocks change" {
+  // These 35 minutes by the clock last five in spring, and these five last 65 in autumn.
+  expect in_london([marked(daily(clock(0, 55), clock(1, 30)))]).times_from(spring)[..2]
+    == [129_300, 131_400]
+  expect in_london([marked(daily(clock(1, 55), clock(2)))]).times_from(autumn) == [46_500, 50_400]
 }

@@ -187,6 +187,7 @@ pub spec fn says_clock_change(request: [u8], at: Int, change: ClockChange) -> Bo
 pub spec fn says_rule(request: [u8], at: Int, rule: Rule) -> Bool {
   0 <= at <= request.size - 7
     and rule.weekdays == request[at]
+    and not rule.skips_short
     and says_mark(request, at + 1, rule.start)
     and says_mark(request, at + 4, rule.end)
 }

@@ -2,7 +2,7 @@
 import ./calendar { Date }
 import ./gregorian { Weekday }
 import ./periods { Period, are_in_range, is_lit }
-import ./units { day, hour }
+import ./units { day, hour, minute }
 
 // What the household's clocks show, in seconds after 00:00.
 pub type TimeOfDay = Int where 0 <= it < day
@@ -16,7 +16,11 @@ pub type Mark = clock(TimeOfDay) | sunrise(Shift) | sunset(Shift)
 // One bit for each weekday on which a rule starts, from Monday in the lowest.
 pub type Weekdays = u8 where it < 128
 
-pub data Rule { weekdays: Weekdays, start: Mark, end: Mark }
+// A household marks a rule with `skips_short` if it would rather have no light than a blink.
+pub data Rule { weekdays: Weekdays, start: Mark, end: Mark, skips_short: Bool = false }
+
+// A period is short if it lasts less than this.
+pub const long_enough = 10 * minute
 
 const clock_noon = 12 * hour
 
@@ -130,10 +134,14 @@ pub spec fn want_light(rules: [Rule], dates: [Date], time: Int) -> Bool {
 }
 
 pub spec fn Rule.lights(self, date: Date, time: Int) -> Bool {
-  @starts_on(date.weekday) and @period(date).start <= time < @period(date).end
+  period = @period(date)
+  @starts_on(date.weekday)
+    and period.start <= time < period.end
+    and (not @skips_short or period.end - period.start >= 600)
 }
 
-// Returns the period of each rule on each of its dates. They may overlap or be empty.
+// Returns the period of each rule on each of its dates, unless it's skipped. They may overlap or be
+// empty.
 pub fn periods_on(rules: [Rule], dates: [Date]) -> List<Period> {
   claim every time: Int { is_lit(result, time) == want_light(rules, dates, time) }
   claim are_in_range(result)
@@ -141,7 +149,10 @@ pub fn periods_on(rules: [Rule], dates: [Date]) -> List<Period> {
   var periods = List<Period>()
   for date in dates {
     for rule in rules {
-      if rule.starts_on(date.weekday) { periods.push(rule.period(date)) }
+      if not rule.starts_on(date.weekday) { continue }
+
+      period = rule.period(date)
+      if not (rule.skips_short and period.length() < long_enough) { periods.push(period) }
     }
   }
 

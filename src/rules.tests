@@ -1,5 +1,5 @@
 import ./clocks { ClockOffset }
-import ./fixtures { at, clock, daily, is_about, london, reykjavik, sydney, tromso }
+import ./fixtures { at, clock, daily, is_about, london, marked, reykjavik, sydney, tromso }
 import ./sun { Location }
 import ./units { minute }
 
@@ -79,4 +79,35 @@ test "a rule's weekdays are the days that it starts on" {
     Period { start: at("2027-01-04T22:00Z"), end: at("2027-01-05T02:00Z") },
     Period { start: at("2027-01-09T22:00Z"), end: at("2027-01-10T02:00Z") },
   ]
+}
+
+// A mark of each kind that falls `seconds` after the date's sunrise.
+fn marks_after_sunrise(date: Date, seconds: Int) -> List<Mark> {
+  time = date.sunrise + seconds
+  [:clock(time - date.midnight), :sunrise(seconds), :sunset(time - date.sunset)]
+}
+
+test "a marked rule needs 600 seconds, whatever its start and end" {
+  date = date_of(london, 0, "2027-12-21T12:00Z")
+  length = each(1, 599, 600, 601)
+
+  // From sunset, a sunrise or a morning's clock time would be the next date's.
+  (start, end) = each((0, 0), (0, 1), (0, 2), (1, 0), (1, 1), (1, 2), (2, 2))
+  rule = daily(marks_after_sunrise(date, 0)[start], marks_after_sunrise(date, length)[end])
+  whole: List<Period> = [Period { start: date.sunrise, end: date.sunrise + length }]
+  expect periods_on([rule], [date]) == whole
+  expect periods_on([marked(rule)], [date]) == if length >= 600 { whole } else { [] }
+}
+
+test "a marked rule that ends on the next date is measured across midnight" {
+  date = date_of(london, 0, "2027-12-21T12:00Z")
+  length = each(599, 600)
+  start = date.midnight + day - 300
+  rule = daily(
+    each<Mark>(:clock(day - 300), :sunset(start - date.sunset)),
+    each<Mark>(:clock(length - 300), :sunrise(start + length - date.next_sunrise)),
+  )
+  whole: List<Period> = [Period { start, end: start + length }]
+  expect periods_on([rule], [date]) == whole
+  expect periods_on([marked(rule)], [date]) == if length >= 600 { whole } else { [] }
 }
