@@ -84,7 +84,7 @@ pub fn request_from(home: Household, size: Size = 64) -> List<u8> {
   }
 
   for rule in home.rules {
-    bytes.push(rule.weekdays)
+    bytes.push(rule.weekdays + if rule.skips_short { 0x80 } else { 0 })
     for mark in [rule.start, rule.end] {
       (kind, seconds): (u8, Int) = match mark {
         :clock(time) => (0, time)

@@ -4,7 +4,7 @@ import time
 import server/scenarios { checkpoint, move_clock, send_sigterm, udp_connect_to, write_bytes }
 import ./clocks { DaylightSaving }
 import ./fixtures {
-  at, clock, daily, evening_request, hex, in_london, is_about, london, new_york, padded,
+  at, clock, daily, evening_request, hex, in_london, is_about, london, marked, new_york, padded,
   request_from, spring, sunday, sydney, sydney_saving,
 }
 import ./planner { Household }
@@ -341,6 +341,104 @@ test "both the standard and the summer clock have to be near solar time, in any 
 
   request[27] = 6  // There's no sixth week.
   expect answer(request, now) == hex("44534b52 0000002a 02 08")
+}
+
+const until_sunrise = daily(clock(6, 30), :sunrise(0))
+
+test "a marked morning rule skips the week when it would only blink" {
+  with_server("2027-09-11T12:00:00Z", () => {
+    request = request_from(in_london([marked(until_sunrise)]))
+    expect request[36..43] == hex("ff 00 01 86 01 00 00")
+
+    reply = send(request)
+    expect time_of(reply) == 1_820_664_000 and reply[28] == 0 and reply.be32(24) == 1_013_400
+    expect times_in(reply)
+      == [667_800, 668_475, 754_200, 754_971, 840_600, 841_467, 927_000, 927_963]
+    expect times_in(send(request_from(in_london([until_sunrise]))))[..2] == [63_000, 63_005]
+  })
+}
+
+test "a marked evening rule skips to August, and the skipped evenings take no room" {
+  reply = reply_to(in_london([marked(daily(:sunset(0), clock(21)))]), 1_810_382_400)
+  expect reply[28] == 0 and reply.be32(24) == 6_767_338
+  expect times_in(reply) == [27_932, 28_800, 114_422, 115_200, 200_911, 201_600, 287_398, 288_000]
+}
+
+test "a marked morning of 600 seconds lights, and one of 599 doesn't" {
+  (longitude, on, off) = each((190_200, 63_000, 63_600), (192_200, 149_400, 150_095))
+  home = Household {
+    ..in_london([marked(until_sunrise)]),
+    location: Location { ..london, longitude },
+  }
+
+  reply = reply_to(home, 1_821_268_800)
+  expect reply[28] == 0 and times_in(reply)[..2] == [on, off]
+}
+
+const january_noon = 1_799_236_800  // It's a Wednesday.
+
+// The changes for these rules in London, where the light has to be off at noon.
+fn january_times(take rules: List<Rule>) -> List<Int> {
+  reply = reply_to(in_london(rules), january_noon)
+  expect reply[28] == 0
+  times_in(reply)
+}
+
+fn stays_dark(home: Household, now: ClockTime = january_noon) -> Bool {
+  reply = reply_to(home, now)
+  reply.size == 29 and reply[28] == 0 and reply.be32(24) == 15_552_000 and reply.be32(20) == 86_400
+}
+
+const ten_minutes = daily(clock(18), clock(18, 10))
+const nine_minutes = daily(clock(18), clock(18, 9))
+
+test "ten marked minutes light, and nine only light without the mark" {
+  expect january_times([marked(ten_minutes)])[..2] == [21_600, 22_200]
+  expect stays_dark(in_london([marked(nine_minutes)]))
+  expect january_times([nine_minutes])[..2] == [21_600, 22_140]
+}
+
+test "a marked period that began before the request is measured whole" {
+  now = 1_799_258_880  // 18:08
+  reply = reply_to(in_london([marked(ten_minutes)]), now)
+  expect reply[28] == 1 and times_in(reply)[0] == 120
+  expect stays_dark(in_london([marked(nine_minutes)]), now)
+}
+
+test "a marked period that runs past midnight is measured whole" {
+  saturdays = marked(Rule { weekdays: 0x20, start: clock(23, 55), end: clock(0, 5) })
+  expect january_times([saturdays])[..4] == [302_100, 302_700, 906_900, 907_500]
+  expect stays_dark(in_london([Rule { ..saturdays, start: clock(23, 56) }]))
+}
+
+test "each marked rule is measured alone, and other rules light as usual" {
+  expect january_times([
+    marked(daily(clock(18), clock(18, 5))),
+    daily(clock(18, 5), clock(23)),
+  ])[..2] == [21_900, 39_600]
+  expect stays_dark(in_london([
+    marked(daily(clock(18), clock(18, 6))),
+    marked(daily(clock(18, 6), clock(18, 12))),
+  ]))
+  expect january_times([marked(six_to_eleven), daily(clock(7), clock(7, 2))])[..4]
+    == [21_600, 39_600, 68_400, 68_520]
+}
+
+test "the mark isn't a weekday, so alone it can't get a distant clock refused" {
+  never_starts = marked(Rule { ..evening, weekdays: 0 })
+  home = Household {
+    ..in_london([never_starts]),
+    location: Location { ..london, longitude: 100_000_000 },
+  }
+
+  expect stays_dark(home)
+  expect reply_to(Household { ..home, rules: [Rule { ..never_starts, weekdays: 1 }] }, january_noon)
+    == hex("44534b52 0000002a 02 07")
+}
+
+test "version 1 refuses a mark" {
+  home = Household { location: london, offset: 0, rules: [marked(six_to_eleven)] }
+  expect reply_to(home, january_noon) == hex("44534b52 0000002a 01 06")
 }
 
 test "a datagram that isn't a request gets no reply" {

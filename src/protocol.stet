@@ -73,7 +73,8 @@ pub spec fn has_fault_of_form(request: [u8], status: Int) -> Bool {
     4 => not (-720 <= signed(request, 10, 2) <= 840)
     5 => signed(request, 12, 4).abs() > 90_000_000 or signed(request, 16, 4).abs() > 180_000_000
     6 => any i in 0..Int(request[9]) {
-      rules_at(request) + 7 * i < request.size and not is_rule(request, rules_at(request) + 7 * i)
+      rules_at(request) + 7 * i < request.size
+        and not is_rule(request, rules_at(request) + 7 * i, request[8])
     }
     8 => is_version_2(request) and not is_daylight_saving(request, 25, signed(request, 10, 2))
     else => false
@@ -129,13 +130,13 @@ spec fn has_distant_clock(request: [u8], saving: Int) -> Bool {
 // The rule has a weekday, and a clock time at just one of its ends.
 spec fn is_mixed_rule(request: [u8], at: Int) -> Bool {
   0 <= at <= request.size - 7
-    and request[at] != 0
+    and request[at] % 0x80 != 0
     and (request[at + 1] == 0) != (request[at + 4] == 0)
 }
 
-pub spec fn is_rule(request: [u8], at: Int) -> Bool {
+pub spec fn is_rule(request: [u8], at: Int, version: Int) -> Bool {
   0 <= at <= request.size - 7
-    and request[at] <= 0x7f
+    and (request[at] <= 0x7f or version == 2)
     and is_mark(request, at + 1)
     and is_mark(request, at + 4)
 }
@@ -186,8 +187,8 @@ pub spec fn says_clock_change(request: [u8], at: Int, change: ClockChange) -> Bo
 
 pub spec fn says_rule(request: [u8], at: Int, rule: Rule) -> Bool {
   0 <= at <= request.size - 7
-    and rule.weekdays == request[at]
-    and not rule.skips_short
+    and rule.weekdays == request[at] % 0x80
+    and rule.skips_short == (request[at] >= 0x80)
     and says_mark(request, at + 1, rule.start)
     and says_mark(request, at + 4, rule.end)
 }

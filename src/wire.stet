@@ -4,7 +4,7 @@ import ./clocks { ChangeTime, ClockChange, ClockOffset, DaylightSaving, Saving }
 import ./gregorian { Month, Week, Weekday }
 import ./planner { Household }
 import ./protocol
-import ./rules { Mark, Rule, Shift, TimeOfDay, Weekdays }
+import ./rules { Mark, Rule, Shift, TimeOfDay }
 import ./schedule { Change, Schedule }
 import ./sun { Latitude, Location, Longitude }
 import ./units { minute }
@@ -14,7 +14,7 @@ import ./vacation { Vacation }
 const request_magic = "DSKQ"
 const reply_magic = "DSKR"
 
-// Version 2 adds daylight saving to a request.
+// Version 2 adds daylight saving to a request, and lets it mark a rule.
 pub type Version = u8 where 1 <= it <= 2
 
 // Every version of the protocol begins with the magic, an id, the version and one more byte.
@@ -29,6 +29,9 @@ pub const max_request_size = 1200
 // On a clock that's further than this from mean solar time, a rule that mixes the clock and the sun
 // may never light, or never go off.
 const max_clock_distance = 240 * minute
+
+// In version 2, this bit of a rule's weekdays byte says to skip it when it's short.
+const skips_short_bit: u8 = 0x80
 
 const clock_change_size = 5
 const reply_header_size = 29
@@ -113,7 +116,7 @@ fn read_household(edit fields: Cursor, version: Version) -> Household {
     location: Location { latitude, longitude },
     offset,
     daylight_saving,
-    rules: read_rules(edit fields, rule_count),
+    rules: read_rules(edit fields, version, rule_count),
     vacation: Vacation { seed, variation },
   }
 }
@@ -154,32 +157,32 @@ fn read_clock_change(edit fields: Cursor) -> ClockChange? {
   ClockChange { month, week, weekday, time }
 }
 
-fn read_rules(edit fields: Cursor, count: u8) -> List<Rule> {
+fn read_rules(edit fields: Cursor, version: Version, count: u8) -> List<Rule> {
   claim if succeeds {
     result.size == count
       and fields.rest == (old fields.rest)[7 * Int(count)..]
       and every i, rule in result {
-        protocol.is_rule(old fields.rest, 7 * i)
+        protocol.is_rule(old fields.rest, 7 * i, version)
           and protocol.says_rule(old fields.rest, 7 * i, rule)
       }
   }
 
   claim if fails Refusal(refusal) {
     refusal == :bad_rule and any i in 0..Int(count) {
-      7 * i < (old fields.rest).size and not protocol.is_rule(old fields.rest, 7 * i)
+      7 * i < (old fields.rest).size and not protocol.is_rule(old fields.rest, 7 * i, version)
     }
   }
 
   claim if fails cursor.Error(_) { (old fields.rest).size < 7 * Int(count) }
 
   var listed = List<Rule>()
-  for _ in 0..count { listed.push(read_rule(edit fields)) }
+  for _ in 0..count { listed.push(read_rule(edit fields, version)) }
 
   listed
 }
 
-fn read_rule(edit fields: Cursor) -> Rule {
-  claim succeeds == protocol.is_rule(old fields.rest, 0)
+fn read_rule(edit fields: Cursor, version: Version) -> Rule {
+  claim succeeds == protocol.is_rule(old fields.rest, 0, version)
   claim if succeeds {
     protocol.says_rule(old fields.rest, 0, result) and fields.rest == (old fields.rest)[7..]
   }
@@ -187,10 +190,13 @@ fn read_rule(edit fields: Cursor) -> Rule {
   claim if fails Refusal(refusal) { refusal == :bad_rule and (old fields.rest).size > 0 }
   claim if fails cursor.Error(_) { (old fields.rest).size < 7 }
 
-  weekdays = Weekdays.of(fields.u8()) else fail Refusal.bad_rule
+  bits = fields.u8()
+  skips_short = (bits & skips_short_bit) != 0
+  if skips_short and version == 1 { fail Refusal.bad_rule }
+
   start = read_mark(edit fields) else fail Refusal.bad_rule
   end = read_mark(edit fields) else fail Refusal.bad_rule
-  Rule { weekdays, start, end }
+  Rule { weekdays: bits & ~skips_short_bit, start, end, skips_short }
 }
 
 fn read_mark(edit fields: Cursor) -> Mark? {

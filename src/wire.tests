@@ -1,5 +1,5 @@
 import ./fixtures {
-  clock, daily, evening_request, hex, in_london, london, padded, request_from, sydney,
+  clock, daily, evening_request, hex, in_london, london, marked, padded, request_from, sydney,
 }
 import ./units { hour }
 
@@ -118,4 +118,13 @@ test "the two changes can't be in the same month, or in neighboring ones" {
 test "version 2 has room for four rules in 64 bytes, and for 166 in 1,200" {
   expect refusal_with(9, "04") is none and refusal_with(9, "05") == :bad_rule_count
   expect refusal_with(9, "a6", 1200) is none and refusal_with(9, "a7", 1200) == :bad_rule_count
+}
+
+test "version 2 reads the top bit of a rule's weekdays as its mark, and not as a day" {
+  (byte, weekdays, skips_short): (u8, u8, Bool) =
+    each((0x7f, 0x7f, false), (0x80, 0, true), (0xa0, 0x20, true), (0xff, 0x7f, true))
+  var request = request_from(in_london([marked(daily(clock(18), clock(23)))]))
+  request[36] = byte
+  expect decode_request(request).rules
+    == [Rule { weekdays, start: clock(18), end: clock(23), skips_short }]
 }
