@@ -62,3 +62,39 @@ fn add_latest(edit merged: List<Period>, period: Period) {
     merged.push(period)
   }
 }
+
+// The light goes off at `start`, and next comes on at `end`.
+pub spec fn is_gap(periods: [Period], start: Int, end: Int) -> Bool {
+  is_lit(periods, start - 1)
+    and is_lit(periods, end)
+    and every time in start..end { not is_lit(periods, time) }
+}
+
+pub spec fn is_in_filled_gap(periods: [Period], fillers: [Period], limit: Int, time: Int) -> Bool {
+  any start in time - limit..=time {
+    any end in time + 1..start + limit {
+      is_gap(periods, start, end) and every between in start..end { is_lit(fillers, between) }
+    }
+  }
+}
+
+// Joins the periods on either side of each gap that's shorter than `limit`, if a filler covers it.
+pub fn close_gaps(periods: [Period], fillers: [Period], limit: Int) -> List<Period> {
+  proved require are_separate(periods) and are_in_range(periods) and are_separate(fillers)
+  claim are_separate(result) and are_in_range(result)
+  claim every time: Int {
+    is_lit(result, time)
+      == (is_lit(periods, time) or is_in_filled_gap(periods, fillers, limit, time))
+  }
+
+  if fillers.is_empty() { return copy periods }
+
+  var gaps = List<Period>()
+  for i in 1..periods.size {
+    gap = Period { start: periods[i - 1].end, end: periods[i].start }
+    is_covered = fillers.any(filler => filler.start <= gap.start and gap.end <= filler.end)
+    if is_covered and gap.length() < limit { gaps.push(gap) }
+  }
+
+  merge(gaps + periods)
+}

@@ -18,17 +18,28 @@ pub data Household {
   vacation: Vacation = Vacation {},
 }
 
-// The periods of each date from the one that has the time `first` to the one that has `last`.
-fn Household.periods_between(self, first: Int, last: Int) -> List<Period> {
+// What a household's rules make of some dates. Each list is merged.
+data Lighting {
+  lit: List<Period> = [],
+  cut_short: List<Period> = [],  // These are skipped only because the clocks go forward.
+}
+
+// Adds each date from the one that has the time `first` to the one that has `last`.
+fn Household.add_dates(self, edit lighting: Lighting, first: Int, last: Int) {
   require -eon <= first <= last <= eon
-  claim periods.are_in_range(result)
-  claim every time: Int {
-    is_lit(result, time)
-      == @is_lit_by_dates(number_at(@offset, first), number_at(@offset, last) + 1, time)
+  claim every earliest: Int {
+    if earliest <= first and @has_dates(old lighting, earliest, first) {
+      @has_dates(lighting, earliest, last + day)
+    }
   }
 
-  rules.periods_on(@rules, calendar.dates(@location, @offset, @daylight_saving, first, last))
+  dates = calendar.dates(@location, @offset, @daylight_saving, first, last)
+  lighting.lit = periods.merge(lighting.lit + rules.periods_on(@rules, dates))
+  lighting.cut_short = periods.merge(lighting.cut_short + rules.cut_short_on(@rules, dates))
 }
+
+// How far away a period can be, and still affect the light at some time.
+fn Household.reach(self) -> Int { @vacation.reach() + rules.cut_short_span }
 
 pub fn Household.plan(self, now: ClockTime, room: Size) -> Schedule {
   claim result.now == now and result.changes.size <= room
@@ -54,23 +65,22 @@ pub fn Household.plan(self, now: ClockTime, room: Size) -> Schedule {
 
   // Most replies fill within a week, and each date's sun takes a search. So start with a week, and
   // look a quarter further each time that isn't enough, working out only the dates that are new.
-  earliest = now - @vacation.reach() - rules.reach_after
-  var days = 7, first = earliest, lit = List<Period>()
+  earliest = now - @reach() - rules.reach_after
+  var days = 7, first = earliest, lighting = Lighting {}
   loop {
-    invariant earliest <= first <= now + days * day + @vacation.reach() + rules.reach_before
-    invariant every time: Int {
-      is_lit(lit, time)
-        == @is_lit_by_dates(number_at(@offset, earliest), number_at(@offset, first), time)
-    }
-
+    invariant earliest <= first <= now + days * day + @reach() + rules.reach_before
+    invariant @has_dates(lighting, earliest, first)
     decreases horizon / day - days
 
     end = now + days * day
-    last = end + @vacation.reach() + rules.reach_before
-    lit = periods.merge(lit + @periods_between(first, last))
+    last = end + @reach() + rules.reach_before
+    @add_dates(edit lighting, first, last)
+
+    // A clock change never opens a gap, even by making a marked rule short.
+    lit = periods.close_gaps(lighting.lit, lighting.cut_short, limit: rules.cut_short_span)
     varied = @vacation.vary(lit)
 
-    proof no_other_date_matters(self, now, end, lit)
+    proof no_other_date_matters(self, now, end, lighting, lit)
     proof varied_as_promised(self, now, end, lit, varied)
     plan = schedule.upcoming(varied, now, end, room)
     if plan.until < end or end == now + horizon { return plan }

@@ -59,12 +59,28 @@ test "an evening rule never lights the small hours, at any latitude in any week"
 // A slow model, which takes every date of the longest schedule at once, and ten more on each side.
 fn Household.all_periods_around(self, now: ClockTime) -> List<Period> {
   dates = calendar.dates(@location, @offset, @daylight_saving, now - 10 * day, now + 190 * day)
-  lit = @rules.flat_map(rule => {
-    unmarked = rules.periods_on([Rule { ..rule, skips_short: false }], dates)
-    unmarked.filter(period => not rule.skips_short or period.end - period.start >= 600)
+  standard = calendar.dates(@location, @offset, none, now - 10 * day, now + 190 * day)
+  var kept = List<Period>(), cut_short = List<Period>()
+  for rule in @rules {
+    unmarked = Rule { ..rule, skips_short: false }
+    usual = rules.periods_on([unmarked], standard)
+    for i, period in rules.periods_on([unmarked], dates) {
+      if not rule.skips_short or period.length() >= 600 {
+        kept.push(period)
+      } else if rule.start is :clock(_) and rule.end is :clock(_) and usual[i].length() >= 600 {
+        cut_short.push(period)
+      }
+    }
+  }
+
+  // Each unbroken stretch of light runs from its first kept period to its last.
+  outright = periods.merge(kept)
+  lit = periods.merge(kept + cut_short).filter_map(stretch => {
+    inside = outright.filter(period => stretch.start <= period.start < stretch.end)
+    Period { start: (try inside.first()).start, end: (try inside.last()).end }
   })
 
-  @vacation.vary(periods.merge(lit))
+  @vacation.vary(lit)
 }
 
 // Each period's edges are tried, for far more dates than the planner looks at.
@@ -242,4 +258,60 @@ test "a marked rule is measured in elapsed seconds when the clocks change" {
   expect in_london([marked(daily(clock(0, 55), clock(1, 30)))]).times_from(spring)[..2]
     == [129_300, 131_400]
   expect in_london([marked(daily(clock(1, 55), clock(2)))]).times_from(autumn) == [46_500, 50_400]
+}
+
+const until_jump = daily(clock(23), clock(0, 55))
+const over_jump = marked(daily(clock(0, 55), clock(1, 30)))  // It lasts five minutes in spring.
+const after_jump = daily(clock(1, 30), clock(3))
+
+test "a clock change doesn't open a gap by making a marked rule short" {
+  expect in_london([until_jump, over_jump, after_jump]).times_from(spring)[..2] == [39_600, 50_400]
+
+  // Both of these last nine minutes, one on each side of the jump.
+  chain: List<Rule> = [
+    daily(clock(23), clock(0, 51)),
+    marked(daily(clock(0, 51), clock(1, 30))),
+    marked(daily(clock(1, 30), clock(2, 9))),
+    daily(clock(2, 9), clock(3)),
+  ]
+
+  expect in_london(chain).times_from(spring)[..2] == [39_600, 50_400]
+}
+
+test "a rule that a clock change makes short is still skipped, unless it would close a gap" {
+  expect in_london([until_jump, over_jump]).times_from(spring)[..2] == [39_600, 46_500]
+  expect in_london([over_jump, after_jump]).times_from(spring)[..2] == [46_800, 50_400]
+  expect in_london([until_jump, over_jump, daily(clock(2, 1), clock(3))]).times_from(spring)[..4]
+    == [39_600, 46_500, 46_860, 50_400]
+}
+
+test "a marked rule that's short on every date leaves its gap, even when the clocks change" {
+  chain: List<Rule> = [until_jump, marked(daily(clock(0, 55), clock(1))), daily(clock(1), clock(3))]
+  expect in_london(chain).times_from(spring)[..4] == [39_600, 46_500, 46_800, 50_400]
+}
+
+// Rules that mostly meet, at times in and around the hour that London's clocks skip.
+fn rules_around_the_jump() -> List<Rule> {
+  minutes = [30, 45, 50, 51, 55, 60, 65, 90, 115, 120, 125, 129, 130, 135, 150]
+  var listed = List<Rule>(), start = Sim.below(4)
+  while start < minutes.size - 1 {
+    end = min(start + 1 + Sim.below(5), minutes.size - 1)
+    rule = daily(clock(0, minutes[start]), clock(0, minutes[end]))
+    listed.push(Rule { ..rule, skips_short: Sim.below(3) > 0 })
+    start = end + [0, 0, 0, 0, -1, 1][Sim.below(6)]
+    if listed.size == 8 { break }
+  }
+
+  listed
+}
+
+test "marked rules around a clock change match the slow model" (vacation: Vacation) {
+  home = Household { ..in_london(rules_around_the_jump()), vacation }
+
+  // The change may be just past the first week that the planner looks at.
+  now = at([spring, autumn][Sim.below(2)]) + 14 * hour - Sim.below(8 * day)
+  times = home.all_periods_around(now)
+    .flat_map(period => [period.start, period.end])
+    .filter(time => now < time < now + 15_552_000)
+  expect home.plan(now, room: 100).changes.map(change => change.time) == times.first_items(100)
 }

@@ -9,9 +9,37 @@ spec fn Household.date(self, number: Int) -> Date {
   date_numbered(@location, @offset, @daylight_saving, number)
 }
 
+// Some rule has the light on at `time`, whatever the others do. That counts every date.
+spec fn Household.is_lit_outright(self, time: Int) -> Bool {
+  any number in -last_number..=last_number {
+    any rule in @rules { rule.lights(@date(number), time) }
+  }
+}
+
+spec fn Household.is_cut_short(self, time: Int) -> Bool {
+  any number in -last_number..=last_number {
+    any rule in @rules { rule.is_cut_short(@date(number), time) }
+  }
+}
+
+// The light would go off and on again around `time`, only because a clock change has made marked
+// rules short.
+spec fn Household.is_in_opened_gap(self, time: Int) -> Bool {
+  any start in time - 1200..=time {
+    any end in time + 1..start + 1200 {
+      @is_lit_outright(start - 1)
+        and @is_lit_outright(end)
+        and every between in start..end { not @is_lit_outright(between) and @is_cut_short(between) }
+    }
+  }
+}
+
 // The rule has the light on at `time`, counting every date in the calendar.
 pub spec fn Household.is_lit_by(self, rule: Rule, time: Int) -> Bool {
-  any number in -last_number..=last_number { rule.lights(@date(number), time) }
+  any number in -last_number..=last_number {
+    rule.lights(@date(number), time)
+      or (rule.is_cut_short(@date(number), time) and @is_in_opened_gap(time))
+  }
 }
 
 pub spec fn Household.wants_light(self, time: Int) -> Bool {

@@ -158,3 +158,46 @@ pub fn periods_on(rules: [Rule], dates: [Date]) -> List<Period> {
 
   periods
 }
+
+// ## Periods that the clocks cut short
+
+// Each is under ten minutes and touches the clocks' jump, so together they last less than this.
+pub const cut_short_span = 2 * long_enough
+
+// Its clock times are far enough apart that it's only ever skipped when the clocks go forward.
+fn Rule.is_long_by_the_clock(self) -> Bool {
+  (:clock(start), :clock(end)) = (@start, @end) else return false
+  end == start or (end - start).floor_mod(day) >= long_enough
+}
+
+// The rule would light `time`, but it's marked, and a clock change has made it short.
+pub spec fn Rule.is_cut_short(self, date: Date, time: Int) -> Bool {
+  period = @period(date)
+  @skips_short
+    and @starts_on(date.weekday)
+    and period.start <= time < period.end < period.start + 600
+    and @start is :clock(start)
+    and @end is :clock(end)
+    and (if end <= start { 86_400 + end } else { end }) - start >= 600
+}
+
+// Returns the periods that `periods_on` skips only because the clocks go forward.
+pub fn cut_short_on(rules: [Rule], dates: [Date]) -> List<Period> {
+  claim every time: Int {
+    is_lit(result, time) == any rule in rules {
+      any date in dates { rule.is_cut_short(date, time) }
+    }
+  }
+
+  var periods = List<Period>()
+  for rule in rules {
+    if not (rule.skips_short and rule.is_long_by_the_clock()) { continue }
+
+    for date in dates {
+      period = rule.period(date)
+      if rule.starts_on(date.weekday) and period.length() < long_enough { periods.push(period) }
+    }
+  }
+
+  periods
+}

@@ -8,6 +8,26 @@ spec fn Household.is_lit_by_dates(self, first: Int, next: Int, time: Int) -> Boo
   }
 }
 
+spec fn Household.is_cut_short_by_dates(self, first: Int, next: Int, time: Int) -> Bool {
+  any number in -last_number..=last_number {
+    first <= number < next and any rule in @rules { rule.is_cut_short(@date(number), time) }
+  }
+}
+
+// It has the dates from the one with the time `first`, up to the one with the time `next`.
+spec fn Household.has_dates(self, lighting: Lighting, first: Int, next: Int) -> Bool {
+  (from, to) = (number_at(@offset, first), number_at(@offset, next))
+  are_separate(lighting.lit)
+    and periods.are_in_range(lighting.lit)
+    and are_separate(lighting.cut_short)
+    and (every time: Int {
+      is_lit(lighting.lit, time) == @is_lit_by_dates(from, to, time)
+    })
+    and every time: Int {
+      is_lit(lighting.cut_short, time) == @is_cut_short_by_dates(from, to, time)
+    }
+}
+
 // The periods are what the rules want, as far as a vacation can see from between `now` and `end`.
 spec fn Household.is_described_by(self, now: Int, end: Int, lit: [Period]) -> Bool {
   now < end <= now + horizon
@@ -24,14 +44,23 @@ spec fn Household.is_near(self, now: Int, end: Int, time: Int) -> Bool {
 
 // Earlier dates' periods have ended before anything that a schedule depends on, and later ones
 // begin after it.
-proof fn no_other_date_matters(home: Household, now: ClockTime, end: Int, lit: [Period]) {
+proof fn no_other_date_matters(
+  home: Household,
+  now: ClockTime,
+  end: Int,
+  lighting: Lighting,
+  lit: [Period],
+) {
   require now < end <= now + horizon, are_separate(lit)
+  require home.has_dates(
+    lighting,
+    now - home.reach() - rules.reach_after,
+    end + home.reach() + rules.reach_before + day,
+  )
   require every time: Int {
-    is_lit(lit, time) == home.is_lit_by_dates(
-      number_at(home.offset, now - home.vacation.reach() - rules.reach_after),
-      number_at(home.offset, end + home.vacation.reach() + rules.reach_before) + 1,
-      time,
-    )
+    is_lit(lit, time)
+      == (is_lit(lighting.lit, time)
+        or periods.is_in_filled_gap(lighting.lit, lighting.cut_short, 1200, time))
   }
 
   claim home.is_described_by(now, end, lit)
