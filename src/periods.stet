@@ -98,3 +98,12 @@ pub fn close_gaps(periods: [Period], fillers: [Period], limit: Int) -> List<Peri
 
   merge(gaps + periods)
 }
+
+// Some of the time in `period` is lit.
+pub fn overlap(periods: [Period], period: Period) -> Bool {
+  proved require are_separate(periods) and period.start < period.end
+  claim result == any time in period.start..period.end { is_lit(periods, time) }
+
+  at = periods.partition_point(each => each.end <= period.start)
+  periods.get(at) is some(next) and next.start < period.end
+}

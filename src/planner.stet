@@ -21,6 +21,7 @@ pub data Household {
 // What a household's rules make of some dates. Each list is merged.
 data Lighting {
   lit: List<Period> = [],
+  marked: List<Period> = [],     // The part of that which marked rules light.
   cut_short: List<Period> = [],  // These are skipped only because the clocks go forward.
 }
 
@@ -35,6 +36,9 @@ fn Household.add_dates(self, edit lighting: Lighting, first: Int, last: Int) {
 
   dates = calendar.dates(@location, @offset, @daylight_saving, first, last)
   lighting.lit = periods.merge(lighting.lit + rules.periods_on(@rules, dates))
+
+  marked = @rules.filter(rule => rule.skips_short)
+  lighting.marked = periods.merge(lighting.marked + rules.periods_on(marked, dates))
   lighting.cut_short = periods.merge(lighting.cut_short + rules.cut_short_on(@rules, dates))
 }
 
@@ -78,10 +82,11 @@ pub fn Household.plan(self, now: ClockTime, room: Size) -> Schedule {
 
     // A clock change never opens a gap, even by making a marked rule short.
     lit = periods.close_gaps(lighting.lit, lighting.cut_short, limit: rules.cut_short_span)
-    varied = @vacation.vary(lit)
+    drawn = @vacation.vary(lit)
+    varied = vacation.keep_marked_long(lit, drawn, lighting.marked)
 
     proof no_other_date_matters(self, now, end, lighting, lit)
-    proof varied_as_promised(self, now, end, lit, varied)
+    proof varied_as_promised(self, now, end, lit, lighting.marked, drawn, varied)
     plan = schedule.upcoming(varied, now, end, room)
     if plan.until < end or end == now + horizon { return plan }
 

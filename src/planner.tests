@@ -60,13 +60,14 @@ test "an evening rule never lights the small hours, at any latitude in any week"
 fn Household.all_periods_around(self, now: ClockTime) -> List<Period> {
   dates = calendar.dates(@location, @offset, @daylight_saving, now - 10 * day, now + 190 * day)
   standard = calendar.dates(@location, @offset, none, now - 10 * day, now + 190 * day)
-  var kept = List<Period>(), cut_short = List<Period>()
+  var kept = List<Period>(), with_mark = List<Period>(), cut_short = List<Period>()
   for rule in @rules {
     unmarked = Rule { ..rule, skips_short: false }
     usual = rules.periods_on([unmarked], standard)
     for i, period in rules.periods_on([unmarked], dates) {
       if not rule.skips_short or period.length() >= 600 {
         kept.push(period)
+        if rule.skips_short { with_mark.push(period) }
       } else if rule.start is :clock(_) and rule.end is :clock(_) and usual[i].length() >= 600 {
         cut_short.push(period)
       }
@@ -80,7 +81,15 @@ fn Household.all_periods_around(self, now: ClockTime) -> List<Period> {
     Period { start: (try inside.first()).start, end: (try inside.last()).end }
   })
 
-  @vacation.vary(lit)
+  var varied = @vacation.vary(lit)
+  for i, period in lit {
+    if varied[i].length() < 600
+        and with_mark.any(other => period.start <= other.start < period.end) {
+      varied[i] = period
+    }
+  }
+
+  varied
 }
 
 // Each period's edges are tried, for far more dates than the planner looks at.
@@ -314,4 +323,64 @@ test "marked rules around a clock change match the slow model" (vacation: Vacati
     .flat_map(period => [period.start, period.end])
     .filter(time => now < time < now + 15_552_000)
   expect home.plan(now, room: 100).changes.map(change => change.time) == times.first_items(100)
+}
+
+// The lit periods of a full schedule, from a noon at which the light is off.
+fn Household.periods_from(self, now: Str) -> List<Period> {
+  plan = @plan(at(now), room: 292)
+  expect not plan.is_on
+  plan.changes.chunks(2).map(pair => Period { start: pair[0].time, end: pair[1].time })
+}
+
+test "a vacation leaves a marked rule its ten minutes, and otherwise moves it as usual" {
+  rule = daily(clock(18), clock(18, each(10, 11, 20)))
+  vacation = Vacation { seed: 9, variation: each(10, 255) * minute }
+  now = "2027-01-06T12:00Z"
+  at_home = in_london([rule]).periods_from(now)
+  unmarked = Household { ..in_london([rule]), vacation }.periods_from(now)
+  away = Household { ..in_london([marked(rule)]), vacation }.periods_from(now)
+  expect unmarked.any(period => period.length() < 600)
+  expect away.size == 146 and away.all(period => period.length() >= 600)
+  for i, period in away {
+    expect period == if unmarked[i].length() >= 600 { unmarked[i] } else { at_home[i] }
+  }
+}
+
+test "a vacation doesn't stretch a skipped period back into the schedule" (vacation: Vacation) {
+  home = Household { ..in_london([marked(daily(clock(18), clock(18, 9)))]), vacation }
+  expect home.times_from(spring).is_empty()
+}
+
+test "a mark only holds the merged period that its rule lights" {
+  morning = daily(clock(7), clock(7, 10))
+  evening: List<Rule> = [
+    marked(daily(clock(18), clock(18, 10))),
+    daily(clock(18, 10), clock(18, 12)),
+  ]
+  skipped = marked(daily(clock(7), clock(7, 5)))
+  home = Household {
+    ..in_london(evening + [morning, skipped]),
+    vacation: Vacation { seed: 9, variation: 30 * minute },
+  }
+
+  unmarked = Household { ..home, rules: [daily(clock(18), clock(18, 12)), morning] }
+  usual = unmarked.periods_from("2027-01-06T12:00Z")
+  for i, period in home.periods_from("2027-01-06T12:00Z") {
+    if i % 2 == 0 { expect period.length() >= 600 } else { expect period == usual[i] }
+  }
+}
+
+test "with every rule marked, the lamp never blinks" (home: Household, moment: Moment) {
+  changes = Household { ..home, rules: home.rules.map(marked) }.plan(moment.seconds(), 292).changes
+  for i in 1..changes.size {
+    expect changes[i].is_on or changes[i].time - changes[i - 1].time >= 600
+  }
+}
+
+test "asking during a marked period on vacation gives the rest of it" (vacation: Vacation) {
+  home = Household { ..in_london([marked(daily(clock(18), clock(18, 10)))]), vacation }
+  for period in home.periods_from(spring)[..8] {
+    plan = home.plan(period.start + Sim.below(600), room: 8)
+    expect plan.is_on and plan.changes[0].time == period.end
+  }
 }

@@ -152,9 +152,9 @@ pub proof fn no_gap_opens(
 
 // ## What a vacation makes of that
 
-// When the light makes the change that the rules want at `time`.
-pub spec fn Household.moved(self, time: Int) -> Int {
-  require -2 * eon <= time <= 2 * eon
+// Where a vacation's draw puts the change that the rules want at `time`. It knows nothing of marks.
+spec fn Household.drawn(self, time: Int) -> Int {
+  require -3 * eon <= time <= 3 * eon
   claim time - @vacation.variation <= result <= time + @vacation.variation
 
   far = 3 * @vacation.variation
@@ -162,6 +162,33 @@ pub spec fn Household.moved(self, time: Int) -> Int {
   after = @change_after(time, time + far) - time
   lit_length = if @wants_light(time) { after } else { before }
   @vacation.destination(time, min(before, lit_length), min(after, lit_length))
+}
+
+// A marked rule that's long enough has the light on at `time`.
+spec fn Household.has_marked_light(self, time: Int) -> Bool {
+  any number in -last_number..=last_number {
+    any rule in @rules { rule.skips_short and rule.lights(@date(number), time) }
+  }
+}
+
+// The change at `time` starts or ends a lit period that a marked rule has a part in, and that the
+// draws would leave under ten minutes. They can't do that to one of half an hour.
+spec fn Household.is_held(self, time: Int) -> Bool {
+  require -2 * eon <= time <= 2 * eon
+
+  start = if @wants_light(time) { time } else { @change_before(time, time - 1800) }
+  end = if @wants_light(time) { @change_after(time, time + 1800) } else { time }
+  end - start < 1800
+    and @drawn(end) - @drawn(start) < 600
+    and any between in start..end { @has_marked_light(between) }
+}
+
+// When the light makes the change that the rules want at `time`.
+pub spec fn Household.moved(self, time: Int) -> Int {
+  require -2 * eon <= time <= 2 * eon
+  claim time - @vacation.variation <= result <= time + @vacation.variation
+
+  if @is_held(time) { time } else { @drawn(time) }
 }
 
 // No two changes meet or swap. A period or a gap keeps at least a third of its length.

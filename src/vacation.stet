@@ -1,6 +1,7 @@
 // Moves each change a little, so that an empty house doesn't look as if it's on a timer.
 import random
-import ./periods { Period, are_in_range, are_separate }
+import ./periods { Period, are_in_range, are_separate, is_lit, overlap }
+import ./rules { long_enough }
 import ./units { eon }
 
 // Each change moves by up to `variation` seconds either way. It's 0 when the household is at home.
@@ -11,8 +12,11 @@ pub type Variation = Int where 0 <= it <= 255 * 60
 // A change takes up to a third of the time on each side, so it can't meet its neighbor.
 const share = 3
 
+// A period that lasts this long is still long enough for a marked rule, however its ends move.
+const never_short = share * long_enough
+
 // How far away another change can be, and still affect what happens at some time.
-pub fn Vacation.reach(self) -> Int { (1 + share) * @variation }
+pub fn Vacation.reach(self) -> Int { (1 + share) * @variation + never_short }
 
 // The draw depends on the change's own time and not on when the switch asks, so it's repeatable.
 fn Vacation.draw(self, time: Int, choices: Int) -> Int {
@@ -63,6 +67,31 @@ pub fn Vacation.vary(self, periods: [Period]) -> List<Period> {
       end: @move(end, before: length, after: min(gap_after, length)),
     }
   })
+}
+
+// Puts back each period that varying has made short, if a marked rule lights any of it.
+pub fn keep_marked_long(periods: [Period], varied: [Period], marked: [Period]) -> List<Period> {
+  proved require are_separate(periods) and are_in_range(periods) and are_separate(marked)
+  proved require varied.size == periods.size
+  claim keeps_marked_long(periods, varied, marked, result)
+
+  List.filled_by(periods.size, i => {
+    is_held = varied[i].length() < long_enough and overlap(marked, periods[i])
+    if is_held { periods[i] } else { varied[i] }
+  })
+}
+
+pub spec fn keeps_marked_long(
+  periods: [Period],
+  varied: [Period],
+  marked: [Period],
+  kept: [Period],
+) -> Bool {
+  varied.size == periods.size and kept.size == periods.size and every i, period in periods {
+    is_held = varied[i].end - varied[i].start < 600
+      and any time in period.start..period.end { is_lit(marked, time) }
+    kept[i] == if is_held { period } else { varied[i] }
+  }
 }
 
 // Each start and end has gone to its destination. Beyond three variations, a neighbor has no

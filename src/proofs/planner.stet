@@ -90,7 +90,7 @@ proof fn start_is_moved(
   require home.is_described_by(now, end, lit), home.vacation.moves(lit, varied)
   require 0 <= i < lit.size, home.is_near(now, end, lit[i].start)
   claim home.wants_change(lit[i].start) and home.wants_light(lit[i].start)
-  claim home.moved(lit[i].start) == varied[i].start
+  claim home.drawn(lit[i].start) == varied[i].start
 
   time = lit[i].start
   far = 3 * home.vacation.variation
@@ -110,7 +110,7 @@ proof fn end_is_moved(
   require home.is_described_by(now, end, lit), home.vacation.moves(lit, varied)
   require 0 <= i < lit.size, home.is_near(now, end, lit[i].end)
   claim home.wants_change(lit[i].end) and not home.wants_light(lit[i].end)
-  claim home.moved(lit[i].end) == varied[i].end
+  claim home.drawn(lit[i].end) == varied[i].end
 
   time = lit[i].end
   far = 3 * home.vacation.variation
@@ -139,7 +139,7 @@ proof fn neighbors(
   require after == time + 3 * home.vacation.variation or (after > time and is_edge(lit, after))
   require every between in before + 1..time { not is_edge(lit, between) }
   require every between in time + 1..after { not is_edge(lit, between) }
-  claim home.moved(time)
+  claim home.drawn(time)
     == if is_lit(lit, time) {
       home.vacation.destination(time, min(time - before, after - time), after - time)
     } else {
@@ -183,11 +183,12 @@ proof fn varied_as_promised(
   now: ClockTime,
   end: Int,
   lit: [Period],
+  marked: [Period],
+  drawn: [Period],
   varied: [Period],
 ) {
-  require home.is_described_by(now, end, lit),
-    home.vacation.moves(lit, varied),
-    are_separate(varied)
+  require home.is_described_by(now, end, lit), home.vacation.moves(lit, drawn), are_separate(drawn)
+  require vacation.keeps_marked_long(lit, drawn, marked, varied)
   claim every time in now..end { is_lit(varied, time) == home.has_light(time) } by {
     crossing_flips(lit, varied, time)
   }
