@@ -1,10 +1,16 @@
 // Periods in which a light is on. All times are Unix times, in seconds.
+part proofs/periods
+
 import ./units { eon }
 
 // It includes its start and not its end, so it's empty unless it ends after it starts.
 pub data Period { start: Int, end: Int }
 
-pub fn Period.length(self) -> Int { @end - @start }
+pub fn Period.length(self) -> Int {
+  proved require @start.abs() <= 4 * eon and @end.abs() <= 4 * eon
+
+  @end - @start
+}
 
 pub spec fn is_lit(periods: [Period], time: Int) -> Bool {
   any period in periods { period.start <= time < period.end }
@@ -91,9 +97,22 @@ pub fn close_gaps(periods: [Period], fillers: [Period], limit: Int) -> List<Peri
 
   var gaps = List<Period>()
   for i in 1..periods.size {
+    invariant are_in_range(gaps)
+    invariant every time: Int {
+      is_lit(gaps, time) == any j in 1..i {
+        periods[j - 1].end <= time < periods[j].start and is_filled(periods, fillers, limit, j)
+      }
+    }
+
     gap = Period { start: periods[i - 1].end, end: periods[i].start }
     is_covered = fillers.any(filler => filler.start <= gap.start and gap.end <= filler.end)
     if is_covered and gap.length() < limit { gaps.push(gap) }
+  }
+
+  prove every time: Int {
+    is_lit(gaps, time) == is_in_filled_gap(periods, fillers, limit, time)
+  } by {
+    filled_gaps_are_listed(periods, fillers, limit, time)
   }
 
   merge(gaps + periods)
@@ -105,5 +124,7 @@ pub fn overlap(periods: [Period], period: Period) -> Bool {
   claim result == any time in period.start..period.end { is_lit(periods, time) }
 
   at = periods.partition_point(each => each.end <= period.start)
-  periods.get(at) is some(next) and next.start < period.end
+  next = periods.get(at) else return false
+  prove is_lit(periods, max(next.start, period.start))
+  next.start < period.end
 }

@@ -35,11 +35,23 @@ fn Household.add_dates(self, edit lighting: Lighting, first: Int, last: Int) {
   }
 
   dates = calendar.dates(@location, @offset, @daylight_saving, first, last)
-  lighting.lit = periods.merge(lighting.lit + rules.periods_on(@rules, dates))
+  lit = rules.periods_on(@rules, dates)
+  marked = rules.periods_on(@rules.filter(rule => rule.skips_short), dates)
+  cut_short = rules.cut_short_on(@rules, dates)
 
-  marked = @rules.filter(rule => rule.skips_short)
-  lighting.marked = periods.merge(lighting.marked + rules.periods_on(marked, dates))
-  lighting.cut_short = periods.merge(lighting.cut_short + rules.cut_short_on(@rules, dates))
+  spec from = number_at(@offset, first)
+  spec to = number_at(@offset, last + day)
+  prove to == from + dates.size
+  prove every number in from..to { dates[number - from] == @date(number) }
+  prove every time: Int { is_lit(lit, time) == @is_lit_by_dates(from, to, time) }
+  prove every time: Int { is_lit(marked, time) == @is_marked_by_dates(from, to, time) }
+  prove every time: Int {
+    is_lit(cut_short, time) == @is_cut_short_by_dates(from, to, time)
+  }
+
+  lighting.lit = periods.merge(lighting.lit + lit)
+  lighting.marked = periods.merge(lighting.marked + marked)
+  lighting.cut_short = periods.merge(lighting.cut_short + cut_short)
 }
 
 // How far away a period can be, and still affect the light at some time.

@@ -150,6 +150,30 @@ pub proof fn no_gap_opens(
   rules_follow_the_clocks(home, second, second_number)
 }
 
+// Nor does a mark open one. A rule whose clock times are ten minutes or more apart still joins the
+// light before it to the light after it, however little of it the clocks leave.
+pub proof fn no_mark_opens_a_gap(home: Household, rule: Rule, number: Int, time: Int) {
+  require -last_number <= number <= last_number, home.rules.has(rule)
+  require rule.start is :clock(_), rule.end is :clock(_)
+  require rule.period(home.standard_date(number)).end
+    >= rule.period(home.standard_date(number)).start + 600
+  require rule.spans(home.date(number), time)
+  require home.is_lit_outright(rule.period(home.date(number)).start - 1)
+  require home.is_lit_outright(rule.period(home.date(number)).end)
+  claim home.wants_light(time)
+
+  period = rule.period(home.date(number))
+  light_is_outright_or_in_a_gap(home, time)
+  if not home.is_lit_outright(time) {
+    prove rule.is_cut_short(home.date(number), time)
+    prove every between in period.start..period.end {
+      rule.is_cut_short(home.date(number), between)
+    }
+
+    gap_is_within(home, period.start, period.end, time, time + 1, time)
+  }
+}
+
 // ## What a vacation makes of that
 
 // Where a vacation's draw puts the change that the rules want at `time`. It knows nothing of marks.
@@ -205,6 +229,36 @@ pub proof fn periods_stay_in_proportion(home: Household, start: Int, end: Int) {
   claim 3 * (home.moved(start) - start).abs() <= end - start
   claim 3 * (home.moved(end) - end).abs() <= end - start
   claim 3 * (home.moved(end) - home.moved(start)) <= 5 * (end - start)
+}
+
+// A lit period in which a marked rule has a part lasts ten minutes or more, on vacation too. That
+// leaves out only a rule that's keeping a clock change from opening a gap.
+pub proof fn marked_rules_never_blink(
+  home: Household,
+  rule: Rule,
+  start: Int,
+  time: Int,
+  end: Int,
+) {
+  require -eon <= start <= time < end <= eon, home.wants_change(start), home.wants_change(end)
+  require every between in start..end { home.wants_light(between) }
+  require home.rules.has(rule), rule.skips_short, home.is_lit_by(rule, time)
+  require not home.is_in_opened_gap(time)
+  claim end - start >= 600
+  claim home.moved(end) - home.moved(start) >= 600
+
+  prove home.has_marked_light(time)
+  prove home.change_after(start, start + 1800) == min(end, start + 1800)
+  prove home.change_before(end, end - 1800) == max(start, end - 1800)
+}
+
+// With no marked rule, every period lights however short it is, and every change goes to its draw.
+pub proof fn no_mark_changes_nothing(home: Household, time: Int) {
+  require -eon <= time <= eon, every rule in home.rules { not rule.skips_short }
+  claim home.moved(time) == home.drawn(time)
+  claim home.wants_light(time) == any rule in home.rules {
+    any number in -last_number..=last_number { rule.spans(home.date(number), time) }
+  }
 }
 
 // The light is as the rules want it, unless a change has been moved across `time`.

@@ -133,11 +133,13 @@ pub spec fn want_light(rules: [Rule], dates: [Date], time: Int) -> Bool {
   }
 }
 
+// `time` is in the rule's period for the date, whether or not that's skipped.
+pub spec fn Rule.spans(self, date: Date, time: Int) -> Bool {
+  @starts_on(date.weekday) and @period(date).start <= time < @period(date).end
+}
+
 pub spec fn Rule.lights(self, date: Date, time: Int) -> Bool {
-  period = @period(date)
-  @starts_on(date.weekday)
-    and period.start <= time < period.end
-    and (not @skips_short or period.end - period.start >= 600)
+  @spans(date, time) and (not @skips_short or @period(date).end - @period(date).start >= 600)
 }
 
 // Returns the period of each rule on each of its dates, unless it's skipped. They may overlap or be
@@ -147,8 +149,18 @@ pub fn periods_on(rules: [Rule], dates: [Date]) -> List<Period> {
   claim are_in_range(result)
 
   var periods = List<Period>()
-  for date in dates {
-    for rule in rules {
+  for dates_done, date in dates {
+    invariant every time: Int {
+      is_lit(periods, time) == want_light(rules, dates[..dates_done], time)
+    }
+
+    spec earlier = periods
+    for rules_done, rule in rules {
+      invariant every time: Int {
+        is_lit(periods, time)
+          == (is_lit(earlier, time) or any done in rules[..rules_done] { done.lights(date, time) })
+      }
+
       if not rule.starts_on(date.weekday) { continue }
 
       period = rule.period(date)
@@ -172,10 +184,8 @@ fn Rule.is_long_by_the_clock(self) -> Bool {
 
 // The rule would light `time`, but it's marked, and a clock change has made it short.
 pub spec fn Rule.is_cut_short(self, date: Date, time: Int) -> Bool {
-  period = @period(date)
-  @skips_short
-    and @starts_on(date.weekday)
-    and period.start <= time < period.end < period.start + 600
+  @spans(date, time)
+    and not @lights(date, time)
     and @start is :clock(start)
     and @end is :clock(end)
     and (if end <= start { 86_400 + end } else { end }) - start >= 600

@@ -72,7 +72,7 @@ pub fn Vacation.vary(self, periods: [Period]) -> List<Period> {
 // Puts back each period that varying has made short, if a marked rule lights any of it.
 pub fn keep_marked_long(periods: [Period], varied: [Period], marked: [Period]) -> List<Period> {
   proved require are_separate(periods) and are_in_range(periods) and are_separate(marked)
-  proved require varied.size == periods.size
+  proved require are_within(eon, periods, varied)
   claim keeps_marked_long(periods, varied, marked, result)
 
   List.filled_by(periods.size, i => {

@@ -8,6 +8,13 @@ spec fn Household.is_lit_by_dates(self, first: Int, next: Int, time: Int) -> Boo
   }
 }
 
+spec fn Household.is_marked_by_dates(self, first: Int, next: Int, time: Int) -> Bool {
+  any number in -last_number..=last_number {
+    first <= number < next
+      and any rule in @rules { rule.skips_short and rule.lights(@date(number), time) }
+  }
+}
+
 spec fn Household.is_cut_short_by_dates(self, first: Int, next: Int, time: Int) -> Bool {
   any number in -last_number..=last_number {
     first <= number < next and any rule in @rules { rule.is_cut_short(@date(number), time) }
@@ -19,9 +26,13 @@ spec fn Household.has_dates(self, lighting: Lighting, first: Int, next: Int) -> 
   (from, to) = (number_at(@offset, first), number_at(@offset, next))
   are_separate(lighting.lit)
     and periods.are_in_range(lighting.lit)
+    and are_separate(lighting.marked)
     and are_separate(lighting.cut_short)
     and (every time: Int {
       is_lit(lighting.lit, time) == @is_lit_by_dates(from, to, time)
+    })
+    and (every time: Int {
+      is_lit(lighting.marked, time) == @is_marked_by_dates(from, to, time)
     })
     and every time: Int {
       is_lit(lighting.cut_short, time) == @is_cut_short_by_dates(from, to, time)
@@ -32,14 +43,26 @@ spec fn Household.has_dates(self, lighting: Lighting, first: Int, next: Int) -> 
 spec fn Household.is_described_by(self, now: Int, end: Int, lit: [Period]) -> Bool {
   now < end <= now + horizon
     and are_separate(lit)
-    and every time in now - 4 * @vacation.variation - 1..=end + 4 * @vacation.variation {
+    and every time in now - 4 * @vacation.variation - 1801..=end + 4 * @vacation.variation + 1800 {
       is_lit(lit, time) == @wants_light(time)
     }
+}
+
+// The same, for what marked rules light.
+spec fn Household.is_marked_as(self, now: Int, end: Int, marked: [Period]) -> Bool {
+  every time in now - @vacation.variation - 1800..=end + @vacation.variation + 1800 {
+    is_lit(marked, time) == @has_marked_light(time)
+  }
 }
 
 // A change at `time` could be moved into a schedule from `now` to `end`, or across its start.
 spec fn Household.is_near(self, now: Int, end: Int, time: Int) -> Bool {
   now - @vacation.variation <= time <= end + @vacation.variation
+}
+
+// The draw for a change at `time` could decide whether a near one is held.
+spec fn Household.is_in_reach(self, now: Int, end: Int, time: Int) -> Bool {
+  now - @vacation.variation - 1800 <= time <= end + @vacation.variation + 1800
 }
 
 // Earlier dates' periods have ended before anything that a schedule depends on, and later ones
@@ -64,6 +87,32 @@ proof fn no_other_date_matters(
   }
 
   claim home.is_described_by(now, end, lit)
+  claim home.is_marked_as(now, end, lighting.marked)
+
+  spec first = now - home.reach() - 1
+  spec last = end + home.reach()
+  prove every time in first..=last { is_lit(lighting.lit, time) == home.is_lit_outright(time) }
+  prove every time in first..=last { is_lit(lighting.cut_short, time) == home.is_cut_short(time) }
+  prove every time in first + 1200..=last - 1200 {
+    is_lit(lit, time) == home.wants_light(time)
+  } by {
+    same_gaps(home, lighting, time)
+    light_is_outright_or_in_a_gap(home, time)
+  }
+}
+
+proof fn same_gaps(home: Household, lighting: Lighting, time: Int) {
+  require every near in time - 1200..=time + 1200 {
+    is_lit(lighting.lit, near) == home.is_lit_outright(near)
+      and is_lit(lighting.cut_short, near) == home.is_cut_short(near)
+  }
+
+  claim periods.is_in_filled_gap(lighting.lit, lighting.cut_short, 1200, time)
+    == home.is_in_opened_gap(time)
+}
+
+proof fn light_is_outright_or_in_a_gap(home: Household, time: Int) {
+  claim home.wants_light(time) == (home.is_lit_outright(time) or home.is_in_opened_gap(time))
 }
 
 proof fn edges_are_ends(periods: [Period], time: Int) {
@@ -79,7 +128,7 @@ proof fn edges_are_ends(periods: [Period], time: Int) {
   }
 }
 
-proof fn start_is_moved(
+proof fn start_is_drawn(
   home: Household,
   now: ClockTime,
   end: Int,
@@ -88,7 +137,7 @@ proof fn start_is_moved(
   i: Int,
 ) {
   require home.is_described_by(now, end, lit), home.vacation.moves(lit, varied)
-  require 0 <= i < lit.size, home.is_near(now, end, lit[i].start)
+  require 0 <= i < lit.size, home.is_in_reach(now, end, lit[i].start)
   claim home.wants_change(lit[i].start) and home.wants_light(lit[i].start)
   claim home.drawn(lit[i].start) == varied[i].start
 
@@ -99,7 +148,7 @@ proof fn start_is_moved(
   neighbors(home, now, end, lit, time, before, after)
 }
 
-proof fn end_is_moved(
+proof fn end_is_drawn(
   home: Household,
   now: ClockTime,
   end: Int,
@@ -108,7 +157,7 @@ proof fn end_is_moved(
   i: Int,
 ) {
   require home.is_described_by(now, end, lit), home.vacation.moves(lit, varied)
-  require 0 <= i < lit.size, home.is_near(now, end, lit[i].end)
+  require 0 <= i < lit.size, home.is_in_reach(now, end, lit[i].end)
   claim home.wants_change(lit[i].end) and not home.wants_light(lit[i].end)
   claim home.drawn(lit[i].end) == varied[i].end
 
@@ -129,7 +178,7 @@ proof fn neighbors(
   before: Int,
   after: Int,
 ) {
-  require home.is_described_by(now, end, lit), home.is_near(now, end, time)
+  require home.is_described_by(now, end, lit), home.is_in_reach(now, end, time)
   require time - 3 * home.vacation.variation
     <= before
     <= time
@@ -151,6 +200,49 @@ proof fn neighbors(
   // The search through the calendar stops where the list says, on each side.
   prove home.change_before(time, time - far) == before
     and home.change_after(time, time + far) == after
+}
+
+// Whether a change is held depends on the other end of its period.
+proof fn start_is_moved(
+  home: Household,
+  now: ClockTime,
+  end: Int,
+  lit: [Period],
+  marked: [Period],
+  drawn: [Period],
+  varied: [Period],
+  i: Int,
+) {
+  require home.is_described_by(now, end, lit), home.is_marked_as(now, end, marked)
+  require home.vacation.moves(lit, drawn), vacation.keeps_marked_long(lit, drawn, marked, varied)
+  require 0 <= i < lit.size, home.is_near(now, end, lit[i].start)
+  claim home.wants_change(lit[i].start) and home.wants_light(lit[i].start)
+  claim home.moved(lit[i].start) == varied[i].start
+
+  start_is_drawn(home, now, end, lit, drawn, i)
+  if lit[i].end - lit[i].start < 1800 { end_is_drawn(home, now, end, lit, drawn, i) }
+  prove home.change_after(lit[i].start, lit[i].start + 1800) == min(lit[i].end, lit[i].start + 1800)
+}
+
+proof fn end_is_moved(
+  home: Household,
+  now: ClockTime,
+  end: Int,
+  lit: [Period],
+  marked: [Period],
+  drawn: [Period],
+  varied: [Period],
+  i: Int,
+) {
+  require home.is_described_by(now, end, lit), home.is_marked_as(now, end, marked)
+  require home.vacation.moves(lit, drawn), vacation.keeps_marked_long(lit, drawn, marked, varied)
+  require 0 <= i < lit.size, home.is_near(now, end, lit[i].end)
+  claim home.wants_change(lit[i].end) and not home.wants_light(lit[i].end)
+  claim home.moved(lit[i].end) == varied[i].end
+
+  end_is_drawn(home, now, end, lit, drawn, i)
+  if lit[i].end - lit[i].start < 1800 { start_is_drawn(home, now, end, lit, drawn, i) }
+  prove home.change_before(lit[i].end, lit[i].end - 1800) == max(lit[i].start, lit[i].end - 1800)
 }
 
 // No change reaches the time that its neighbor had, or the time that it has now.
@@ -188,7 +280,9 @@ proof fn varied_as_promised(
   varied: [Period],
 ) {
   require home.is_described_by(now, end, lit), home.vacation.moves(lit, drawn), are_separate(drawn)
-  require vacation.keeps_marked_long(lit, drawn, marked, varied)
+  require home.is_marked_as(now, end, marked),
+    vacation.keeps_marked_long(lit, drawn, marked, varied)
+  claim stay_apart(lit, varied)
   claim every time in now..end { is_lit(varied, time) == home.has_light(time) } by {
     crossing_flips(lit, varied, time)
   }
@@ -219,7 +313,7 @@ proof fn varied_as_promised(
         and home.moved(lit[i].start) == varied[i].start
     }
   } by {
-    start_is_moved(home, now, end, lit, varied, i)
+    start_is_moved(home, now, end, lit, marked, drawn, varied, i)
   }
 
   prove every i in 0..lit.size {
@@ -229,7 +323,7 @@ proof fn varied_as_promised(
         and home.moved(lit[i].end) == varied[i].end
     }
   } by {
-    end_is_moved(home, now, end, lit, varied, i)
+    end_is_moved(home, now, end, lit, marked, drawn, varied, i)
   }
 }
 
@@ -248,5 +342,21 @@ proof fn unlit_until_sunset(home: Household, rule: Rule, number: Int, time: Int)
     if home.ending_time(end, number) <= time < home.date(number + 1).sunset + shift {
       not home.is_lit_by(rule, time)
     }
+  }
+}
+
+// Widens the dark times from `start` up to `end`, until there's light on both sides.
+proof fn gap_is_within(home: Household, first: Int, last: Int, start: Int, end: Int, time: Int) {
+  require first <= start <= time < end <= last < first + 600
+  require home.is_lit_outright(first - 1), home.is_lit_outright(last)
+  require every between in first..last { home.is_cut_short(between) }
+  require every between in start..end { not home.is_lit_outright(between) }
+  decreases (start - first) + (last - end)
+  claim home.is_in_opened_gap(time)
+
+  if not home.is_lit_outright(start - 1) {
+    gap_is_within(home, first, last, start - 1, end, time)
+  } else if not home.is_lit_outright(end) {
+    gap_is_within(home, first, last, start, end + 1, time)
   }
 }

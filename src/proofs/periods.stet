@@ -1,0 +1,60 @@
+// Why the gaps between a list's neighbors are all the gaps that there are in time.
+part of periods
+
+// The gap before period `i` is under the limit, and inside one filler.
+spec fn is_filled(periods: [Period], fillers: [Period], limit: Int, i: Int) -> Bool {
+  0 < i < periods.size and periods[i].start - periods[i - 1].end < limit and any filler in fillers {
+    filler.start <= periods[i - 1].end and periods[i].start <= filler.end
+  }
+}
+
+proof fn filled_gaps_are_listed(periods: [Period], fillers: [Period], limit: Int, time: Int) {
+  require are_separate(periods), are_separate(fillers)
+  claim is_in_filled_gap(periods, fillers, limit, time) == any i in 1..periods.size {
+    periods[i - 1].end <= time < periods[i].start and is_filled(periods, fillers, limit, i)
+  }
+
+  prove every i in 1..periods.size { is_gap(periods, periods[i - 1].end, periods[i].start) }
+  prove every start in time - limit..=time {
+    every end in time + 1..start + limit {
+      if is_gap(periods, start, end) and every between in start..end { is_lit(fillers, between) } {
+        any i in 1..periods.size {
+          periods[i - 1].end == start
+            and periods[i].start == end
+            and is_filled(periods, fillers, limit, i)
+        }
+      }
+    }
+  } by {
+    gap_is_listed(periods, start, end)
+    one_period_covers(fillers, start, end)
+  }
+}
+
+proof fn gap_is_listed(periods: [Period], start: Int, end: Int) {
+  require are_separate(periods), start < end
+  claim if is_gap(periods, start, end) {
+    any i in 1..periods.size { periods[i - 1].end == start and periods[i].start == end }
+  }
+
+  if is_gap(periods, start, end)
+      and periods.find_where(period => period.start <= start - 1 < period.end) is some(i) {
+    prove not is_lit(periods, start)
+    prove periods[i].end == start and i + 1 < periods.size
+    prove is_lit(periods, periods[i + 1].start)
+    prove periods[i + 1].start == end
+  }
+}
+
+proof fn one_period_covers(periods: [Period], start: Int, end: Int) {
+  require are_separate(periods), start < end
+  claim if every time in start..end { is_lit(periods, time) } {
+    any period in periods { period.start <= start and end <= period.end }
+  }
+
+  if periods.first_where(period => period.start <= start < period.end) is some(first) {
+    prove not is_lit(periods, first.end)
+  } else {
+    prove not is_lit(periods, start)
+  }
+}
