@@ -98,11 +98,6 @@ pub fn close_gaps(periods: [Period], fillers: [Period], limit: Int) -> List<Peri
   var gaps = List<Period>()
   for i in 1..periods.size {
     invariant are_in_range(gaps)
-    invariant every time: Int {
-      is_lit(gaps, time) == any j in 1..i {
-        periods[j - 1].end <= time < periods[j].start and is_filled(periods, fillers, limit, j)
-      }
-    }
 
     gap = Period { start: periods[i - 1].end, end: periods[i].start }
     is_covered = fillers.any(filler => filler.start <= gap.start and gap.end <= filler.end)

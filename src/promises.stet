@@ -163,12 +163,8 @@ pub proof fn no_mark_opens_a_gap(home: Household, rule: Rule, number: Int, time:
   claim home.wants_light(time)
 
   period = rule.period(home.date(number))
-  light_is_outright_or_in_a_gap(home, time)
   if not home.is_lit_outright(time) {
     prove rule.is_cut_short(home.date(number), time)
-    prove every between in period.start..period.end {
-      rule.is_cut_short(home.date(number), between)
-    }
 
     gap_is_within(home, period.start, period.end, time, time + 1, time)
   }

@@ -149,11 +149,7 @@ pub fn periods_on(rules: [Rule], dates: [Date]) -> List<Period> {
   claim are_in_range(result)
 
   var periods = List<Period>()
-  for dates_done, date in dates {
-    invariant every time: Int {
-      is_lit(periods, time) == want_light(rules, dates[..dates_done], time)
-    }
-
+  for date in dates {
     spec earlier = periods
     for rules_done, rule in rules {
       invariant every time: Int {

@@ -26,23 +26,7 @@ proof fn filled_gaps_are_listed(periods: [Period], fillers: [Period], limit: Int
       }
     }
   } by {
-    gap_is_listed(periods, start, end)
     one_period_covers(fillers, start, end)
-  }
-}
-
-proof fn gap_is_listed(periods: [Period], start: Int, end: Int) {
-  require are_separate(periods), start < end
-  claim if is_gap(periods, start, end) {
-    any i in 1..periods.size { periods[i - 1].end == start and periods[i].start == end }
-  }
-
-  if is_gap(periods, start, end)
-      and periods.find_where(period => period.start <= start - 1 < period.end) is some(i) {
-    prove not is_lit(periods, start)
-    prove periods[i].end == start and i + 1 < periods.size
-    prove is_lit(periods, periods[i + 1].start)
-    prove periods[i + 1].start == end
   }
 }
 
@@ -54,7 +38,5 @@ proof fn one_period_covers(periods: [Period], start: Int, end: Int) {
 
   if periods.first_where(period => period.start <= start < period.end) is some(first) {
     prove not is_lit(periods, first.end)
-  } else {
-    prove not is_lit(periods, start)
   }
 }

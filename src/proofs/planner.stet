@@ -97,7 +97,6 @@ proof fn no_other_date_matters(
     is_lit(lit, time) == home.wants_light(time)
   } by {
     same_gaps(home, lighting, time)
-    light_is_outright_or_in_a_gap(home, time)
   }
 }
 
@@ -109,10 +108,6 @@ proof fn same_gaps(home: Household, lighting: Lighting, time: Int) {
 
   claim periods.is_in_filled_gap(lighting.lit, lighting.cut_short, 1200, time)
     == home.is_in_opened_gap(time)
-}
-
-proof fn light_is_outright_or_in_a_gap(home: Household, time: Int) {
-  claim home.wants_light(time) == (home.is_lit_outright(time) or home.is_in_opened_gap(time))
 }
 
 proof fn edges_are_ends(periods: [Period], time: Int) {
