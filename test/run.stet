@@ -52,6 +52,13 @@ fn slowest_request(id: u32, version: u8) -> List<u8> {
   bytes
 }
 
+// Marks every rule of a version 2 request.
+fn with_marks(take request: List<u8>) -> List<u8> {
+  for rule in 0..Int(request[9]) { request[36 + 7 * rule] |= 0x80 }
+
+  request
+}
+
 fn ask(socket: net.Socket, request: [u8]) -> List<u8> {
   if Udp.write(socket, request) is not :sent { panic("couldn't send") }
   var reply = List<u8>()
@@ -76,6 +83,12 @@ fn check_reply(reply: [u8], id: u32, version: u8) {
   }
 }
 
+fn check_steady(reply: [u8], state: u8) {
+  if reply.size != 29 or reply.be32(24) != 15_552_000 or reply[28] != state {
+    panic("not in state {state} for 180 days")
+  }
+}
+
 fn play_switch(port: net.Port, number: Int, version: u8) {
   :ok(socket) = Udp.connect("127.0.0.1", port) else panic("no socket")
 
@@ -87,9 +100,15 @@ fn play_switch(port: net.Port, number: Int, version: u8) {
     check_reply(ask(socket, largest_request(id, version)), id, version)
   }
 
-  reply = ask(socket, slowest_request(u32(number), version))
-  if reply.size != 29 or reply.be32(24) != 15_552_000 or reply[28] != 1 {
-    panic("not on for 180 days")
+  check_steady(ask(socket, slowest_request(u32(number), version)), state: 1)
+  if version == 2 {
+    check_steady(ask(socket, with_marks(slowest_request(u32(number), version))), state: 1)
+
+    // Four minutes are always skipped. These clocks never change, so no autumn night stretches one.
+    var short = with_marks(largest_request(u32(number), version))
+    for at in 25..36 { short[at] = 0 }
+
+    check_steady(ask(socket, short), state: 0)
   }
 }
 
