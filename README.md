@@ -59,9 +59,11 @@ Both repeat every year of the Gregorian calendar, and either may come first in t
 | New York | -300 | 60 | 3, 2, 6, 120 | 11, 1, 6, 120 |
 | Sydney | 600 | 60 | 10, 1, 6, 120 | 4, 1, 6, 180 |
 
-**Version 1** has no daylight saving. Its rules begin at byte 25, and up to 167 fit. It gets the same schedule as version 2 with a saving of 0.
+**Version 1** has no daylight saving, and a marked rule gets status 6. Its rules begin at byte 25, and up to 167 fit. Otherwise it gets the same schedule as version 2 with a saving of 0.
 
 A **rule** is a u8 of the weekdays to which it applies (Monday is 0x01 and Sunday 0x40), a start and an end. Each of those is a u8 kind and an i16 of minutes. Kind 0 is the clock, from 0 to 1439 after midnight. Kind 1 is sunrise and kind 2 is sunset, from -720 before to 720 after.
+
+Adding 0x80 to the weekdays **marks** the rule "skip it when it's short". So 0xFF is a marked rule for every day, and 0xA0 is one for Saturdays. The mark isn't a weekday, so a rule with 0x80 alone does nothing.
 
 | Byte | Type | Reply field |
 |-|-|-|
@@ -113,22 +115,32 @@ With daylight saving:
 
 Send the household's local offset. With a clock from a distant time zone, a rule that mixes the clock and the sun might never light, or never go off, so it's refused with status 7. That holds at every latitude, so a polar station that keeps a distant zone's time has to send its rules in a nearer one's.
 
+## Skipping a rule when it's short
+In London, "06:30 until sunrise" lights for five seconds on 12 September 2027, and for under ten minutes on 15 other mornings that year. Marked, it's `ff 00 01 86 01 00 00`, and leaves those mornings dark. So that September it first lights on the 19th, for 11 minutes.
+
+- On a date when a marked rule would be on for less than 600 seconds, it does nothing, and takes no room in the reply. Otherwise it lights as it would without the mark.
+- That goes for every kind of start and end. The length is the whole period's, in elapsed seconds, even if it runs past midnight or began before the request.
+- Each marked rule is measured alone, whatever other rules touch or overlap it.
+- **A vacation** never changes what's skipped. If it would cut a lit period below ten minutes, and a marked rule lights any of that period, then the period keeps its times from home.
+- **A clock change still never opens a gap.** When London's clocks go forward, a marked "00:55 until 01:30" lasts five minutes, and is skipped. But between "23:00 until 00:55" and "01:30 until 03:00", it keeps the light on. That's the only way for a marked rule to light for less than ten minutes, and it never switches the lamp on or off.
+
 ## Limits
 - **A rule's wording decides the day on which it ends,** and never where the sun is that day. Near the divide at noon, that can surprise: in Tokyo "sunset until 11:45" never lights, and in Nome at midwinter "12:00 until sunrise" never goes off.
 - **The polar stand-ins count as a sunrise and a sunset.** So "sunset until 02:00" lights two hours of Vardø's midnight sun.
 - **A switch needs new settings if the law changes.** The server knows no time zones, and follows the dates that it's sent.
 - **Clocks that follow no such yearly rule, like Morocco's, aren't covered.** There, and in version 1, one offset holds for a whole reply. After the clocks change, a switch's clock times are out until it asks again with its new offset.
 - **Nothing is signed or encrypted.** Someone on the path can read a home's location, see that it's in vacation mode, and forge a reply.
-- **Floods are for the network to prevent.** There's no quota, so a sender that's faster than the server crowds out the rest until it stops. That takes about 350 of the slowest requests a second. Switches keep their last schedule meanwhile.
+- **Floods are for the network to prevent.** There's no quota, so a sender that's faster than the server crowds out the rest until it stops. That takes about 250 of the slowest requests a second. Switches keep their last schedule meanwhile.
 
 ## What's proved, and what's tested
 Proved, from a datagram's bytes to its reply's, for any time within 18,000 years of 1970:
 - **Every request is answered.** A valid one gets its household's schedule for the server's present time, and any other gets a status that names a fault it has. Status 7 comes exactly as described above. Every field is read, and every byte written, as the tables above say. Working out a reply always ends, and can't fail except at the one check below.
 - A datagram gets at most one reply, which goes to its sender and is no larger than it was. One that isn't a request gets none.
 - Changes strictly alternate from the present state, in time order. A schedule runs up to the first change that doesn't fit, or for 180 days if that's sooner. It lists every change before its end, and not one at that very second. The time to ask again is halfway through the schedule, or in a day if that's sooner. It's always in the future, and before the schedule runs out.
-- At home, a switch that obeys its schedule is on exactly when one of its rules says so. That counts every date, with its weekday, and the start and end that "What rules mean" gives each kind of rule.
+- At home, a switch that obeys its schedule is on exactly when one of its rules says so. That counts every date, with its weekday, and the start and end that "What rules mean" gives each kind of rule. A marked rule is skipped exactly as described above.
+- A lit period in which a marked rule has a part lasts ten minutes or more, on vacation too. That leaves out only a rule that's keeping a clock change from opening a gap. With no marked rule, nothing is skipped, and no change is held back from a vacation's move.
 - A rule's clock times follow the clocks that the request describes, on every date: each is the first moment at which they show it, or anything later. Daylight saving doesn't move the sun's times, or change the dates on which a rule starts and ends.
-- A rule never lights twice for one date. If one rule ends at the clock time at which another starts, they still meet when the clocks change.
+- A rule never lights twice for one date. If one rule ends at the clock time at which another starts, they still meet when the clocks change. A marked rule whose clock times are ten minutes or more apart still joins the light before it to the light after it, if the rules on both sides aren't cut short themselves.
 - On vacation, the changes are exactly those that the rules want, each moved by no more than the variation. None is added, dropped or swapped, and a period or a gap keeps at least a third of its length. Each end of a merged lit period moves by at most a third of its length, so it's never more than five thirds as long as the rules asked. A change can be moved across the beginning or the end of a schedule.
 - Asking again changes nothing: where two schedules for the same settings overlap, they have the same states and changes, on vacation too.
 - A rule from sunset until a clock time leaves the light off from its ending time until it starts on the next date, however late the sun sets. Only another rule can light it in between. On vacation, it can go off later and come on earlier, by up to the variation.
@@ -141,17 +153,19 @@ Checked on every call: that a sundial is within 30 minutes of mean solar time. I
 Only tested:
 - The sun's position. Its times are within a minute of five well-known solstice times, and of a second formula up to 60° from the equator until 2100. Beyond 60°, its height agrees with that formula's to 0.05° through 2027, or 0.25° at the poles themselves. That can be a large error in time on days when the sun barely crosses the horizon.
 - That a vacation's changes spread over all that its limits allow, and differ from seed to seed.
-- That the sun's times and a vacation's draws stay the same from one release to the next, and so that version 1 gets the replies that it always has.
+- That the sun's times and a vacation's draws stay the same from one release to the next, and so that version 1, and any request with no marked rule, gets the replies that it always has.
+- That no gap opens when a clock change cuts two marked rules short in a row.
 - That the months have their real lengths. They agree with std's calendar for the years 0 to 9999.
 - Receiving datagrams, serving many switches at once, outlasting a network error, and stopping.
 
 ## The code
 In src/, main has the socket and wire the bytes. planner joins the rest, in this order: sun, clocks (daylight saving, on gregorian's dates), calendar, rules, periods (merging), vacation and schedule. Two files only define what's claimed: protocol has the tables of bytes, and promises has what a household's light should do, with its lemmas in src/proofs/. test/run.stet tries the built server.
 
-The server uses one core and about 3 MB. A request's work grows with the days that its schedule covers. These are replies a second, measured over the loopback address with about eight requests waiting:
+The server uses one core and about 4 MB. A request's work grows with the days that its schedule covers. These are replies a second, measured over the loopback address with about eight requests waiting:
 
 | Request | Version 1 | Version 2, with daylight saving |
 |-|-|-|
 | One daily rule in 64 bytes, which covers four days | about 6,000 | about 6,000 |
 | One daily rule in 1,200 bytes, which covers 146 days | about 450 | about 450 |
 | The slowest found: as many rules as fit, in no order, which keep the light on for all 180 days | about 350 | about 350 |
+| The same, with every rule marked | | about 250 |
