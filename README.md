@@ -122,7 +122,8 @@ In London, "06:30 until sunrise" lights for five seconds on 12 September 2027, a
 - That goes for every kind of start and end. The length is the whole period's, in elapsed seconds, even if it runs past midnight or began before the request.
 - Each marked rule is measured alone, whatever other rules touch or overlap it.
 - **A vacation** never changes what's skipped. If it would cut a lit period below ten minutes, and a marked rule lights any of that period, then the period keeps its times from home.
-- **A clock change still never opens a gap.** When London's clocks go forward, a marked "00:55 until 01:30" lasts five minutes, and is skipped. But between "23:00 until 00:55" and "01:30 until 03:00", it keeps the light on. That's the only way for a marked rule to light for less than ten minutes, and it never switches the lamp on or off.
+- **Skipping can leave a short gap** between the rules on either side.
+- **A rule between two clock times isn't skipped if only a clock change would open that gap.** When London's clocks go forward, a marked "00:55 until 01:30" lasts five minutes, and is skipped. But between "23:00 until 00:55" and "01:30 until 03:00", it keeps the light on. That's the only way for a marked rule to light for less than ten minutes, and it never switches the lamp on or off. A rule with sunrise or sunset at either end is skipped whenever it's short, even if a clock change made it so.
 
 ## Limits
 - **A rule's wording decides the day on which it ends,** and never where the sun is that day. Near the divide at noon, that can surprise: in Tokyo "sunset until 11:45" never lights, and in Nome at midwinter "12:00 until sunrise" never goes off.
@@ -133,29 +134,48 @@ In London, "06:30 until sunrise" lights for five seconds on 12 September 2027, a
 - **Floods are for the network to prevent.** There's no quota, so a sender that's faster than the server crowds out the rest until it stops. That takes about 250 of the slowest requests a second. Switches keep their last schedule meanwhile.
 
 ## What's proved, and what's tested
-Proved, from a datagram's bytes to its reply's, for any time within 18,000 years of 1970:
-- **Every request is answered.** A valid one gets its household's schedule for the server's present time, and any other gets a status that names a fault it has. Status 7 comes exactly as described above. Every field is read, and every byte written, as the tables above say. Working out a reply always ends, and can't fail except at the one check below.
+These are proved, from a request's bytes to its reply's, for any time within 18,000 years of 1970. The proofs take the formulas for the sun's position, solar noon and solar midnight as given. They also trust the server's clock, and show that a reply is handed to the network, not that it arrives.
+
+**Replies**
+- Every request is answered. A valid one gets its household's schedule for the server's present time. Any other gets a status that names a fault it has, and status 7 comes exactly as described above.
+- Every field is read, and every byte written, as the tables above say.
 - A datagram gets at most one reply, which goes to its sender and is no larger than it was. One that isn't a request gets none.
-- Changes strictly alternate from the present state, in time order. A schedule runs up to the first change that doesn't fit, or for 180 days if that's sooner. It lists every change before its end, and not one at that very second. The time to ask again is halfway through the schedule, or in a day if that's sooner. It's always in the future, and before the schedule runs out.
-- At home, a switch that obeys its schedule is on exactly when one of its rules says so. That counts every date, with its weekday, and the start and end that "What rules mean" gives each kind of rule. A marked rule is skipped exactly as described above.
-- A lit period in which a marked rule has a part lasts ten minutes or more, on vacation too. That leaves out only a rule that's keeping a clock change from opening a gap. With no marked rule, nothing is skipped, and no change is held back from a vacation's move.
-- A rule's clock times follow the clocks that the request describes, on every date: each is the first moment at which they show it, or anything later. Daylight saving doesn't move the sun's times, or change the dates on which a rule starts and ends.
-- A rule never lights twice for one date. If one rule ends at the clock time at which another starts, they still meet when the clocks change. A marked rule whose clock times are ten minutes or more apart still joins the light before it to the light after it, if the rules on both sides aren't cut short themselves.
-- On vacation, the changes are exactly those that the rules want, each moved by no more than the variation. None is added, dropped or swapped, and a period or a gap keeps at least a third of its length. Each end of a merged lit period moves by at most a third of its length, so it's never more than five thirds as long as the rules asked. A change can be moved across the beginning or the end of a schedule.
-- Asking again changes nothing: where two schedules for the same settings overlap, they have the same states and changes, on vacation too.
-- A rule from sunset until a clock time leaves the light off from its ending time until it starts on the next date, however late the sun sets. Only another rule can light it in between. On vacation, it can go off later and come on earlier, by up to the variation.
-- Each date has a sunrise and a sunset. Each is a second at which the calculated sun crosses the horizon, or else the stand-in above, if the sun is down at solar noon or up at solar midnight.
+- Working out a reply always ends, and can't fail except at the one check below.
 
-The proofs stop at the formulas for the sun's position, which they take as given, and at the socket and the clock. They show that a reply is handed to the network, and not that it arrives.
+**Schedules**
+- Changes strictly alternate from the present state, in time order.
+- A schedule runs up to the first change that doesn't fit, or for 180 days if that's sooner. It lists every change before its end, and not one at that very second.
+- The time to ask again is halfway through the schedule, or in a day if that's sooner. It's always in the future, and before the schedule runs out.
+- Asking again changes nothing. Where two schedules for the same settings overlap, they agree, on vacation too.
 
-Checked on every call: that a sundial is within 30 minutes of mean solar time. If it weren't, that request would get no reply. It depends only on the time, and a test that samples the whole range finds it under 20.
+**Rules**
+- At home, a switch that obeys its schedule is on exactly when one of its rules says so, as "What rules mean" describes.
+- A rule from sunset until a clock time leaves the light off from its ending time until its next start, however late the sun sets. Only another rule can light it in between. On vacation, it can go off later and come on earlier, by up to the variation.
+- Each date has a sunrise and a sunset. Each is a second at which the calculated sun crosses the horizon. If the sun is down at solar noon, or up at solar midnight, that time stands in.
 
-Only tested:
-- The sun's position. Its times are within a minute of five well-known solstice times, and of a second formula up to 60° from the equator until 2100. Beyond 60°, its height agrees with that formula's to 0.05° through 2027, or 0.25° at the poles themselves. That can be a large error in time on days when the sun barely crosses the horizon.
-- That a vacation's changes spread over all that its limits allow, and differ from seed to seed.
-- That the sun's times and a vacation's draws stay the same from one release to the next, and so that version 1, and any request with no marked rule, gets the replies that it always has.
-- That no gap opens when a clock change cuts two marked rules short in a row.
-- That the months have their real lengths. They agree with std's calendar for the years 0 to 9999.
+**Daylight saving**
+- A clock time on a date is the first moment at which the household's clocks show it, or anything later.
+- Daylight saving doesn't move the sun's times, or change the dates on which a rule starts and ends.
+- A rule never lights twice for one date.
+- If one rule ends at the clock time at which another starts, they still meet when the clocks change, unless one of them is marked and skipped.
+
+**Marked rules**
+- A marked rule is skipped on just the dates when it would last under ten minutes, with one exception. If it's between two clock times, and is short only because the clocks go forward, it still joins the light before it to the light after it. That's proved for one such rule, and only tested for two in a row.
+- Apart from that exception, when a marked rule lights, the lamp is on for ten minutes or more, on vacation too.
+- With no marked rule, nothing is skipped, and a vacation holds no period to its times from home.
+
+**Vacations**
+- The changes are exactly those that the rules want, each moved by no more than the variation. None is added, dropped or swapped, though one can move into or out of the time that a schedule covers.
+- Each lit period, and each gap, keeps at least a third of its length.
+- Each end of a lit period moves by at most a third of the period's length, so it's never more than five thirds as long as the rules asked. Rules that touch or overlap count as one period.
+
+**Checked on every call:** that the calculated solar noon and midnight are within 30 minutes of 12:00 and 00:00 by mean solar time. If they weren't, that request would get no reply. It depends only on the time, and a test that samples the whole range finds them within 20.
+
+**Only tested**
+- That the calculated sun matches the real one. Its times are within a minute of an almanac's at five solstices, and of a second formula up to 60° from the equator until 2100. Beyond 60°, its height agrees with that formula's to 0.05° through 2027, or 0.25° at the poles themselves. That can be a large error in time on days when the sun barely crosses the horizon.
+- That a vacation moves changes at all, spreads them over all that its limits allow, and differs from seed to seed.
+- That version 1, and any request with no marked rule, gets the same replies from one release to the next.
+- That the months have their real lengths. They agree with Stet's own calendar for the years 0 to 9999.
 - Receiving datagrams, serving many switches at once, outlasting a network error, and stopping.
 
 ## The code
