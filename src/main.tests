@@ -236,6 +236,13 @@ fn reply_to(home: Household, now: ClockTime, size: Size = 64) -> List<u8> {
   answer(request_from(home, size), now) else panic("no reply")
 }
 
+// test/readme_switch.py has a switch follow this reply to its end.
+test "a schedule can run out with the light on" {
+  reply = reply_to(in_london([evening]), 1_799_265_600)
+  expect reply[28] == 1 and changes_in(reply)[7].is_on and reply.be32(24) == 356_400
+  expect times_in(reply) == [10_800, 70_739, 97_200, 157_218, 183_600, 243_699, 270_000, 330_182]
+}
+
 test "a full reply in winter already has the summer's clock times" {
   reply = reply_to(in_london([six_to_eleven]), 1_799_236_800, size: 1200)
   expect times_in(reply).size == 292 and times_in(reply).last() == 12_564_000

@@ -1,0 +1,32 @@
+#!/usr/bin/env python3
+# A switch's programmer copies README.md's Python, so this plays it against replies of our own.
+import contextlib, io, pathlib, struct, time
+from unittest import mock
+
+readme = (pathlib.Path(__file__).resolve().parent.parent / "README.md").read_text("utf-8")
+example = readme.split("```python\n")[1].split("```")[0]
+
+
+def label(unix_time, is_on):
+    return time.strftime("%a %H:%M:%S UTC ", time.gmtime(unix_time)) + ("on" if is_on else "off")
+
+
+# Returns the steps that the example prints after its present state, without any remarks.
+def play(now, is_on, changes, covered):
+    ask_again = min(covered // 2, 86_400)
+    reply = struct.pack(">4sIBBHqIIB", b"DSKR", 42, 2, 0, len(changes), now, ask_again, covered, is_on)
+    for seconds in changes:
+        is_on = not is_on
+        reply += struct.pack(">I", is_on << 24 | seconds)
+
+    with mock.patch("socket.socket") as socket, contextlib.redirect_stdout(io.StringIO()) as printed:
+        socket.return_value.recv.return_value = reply
+        exec(example, {})
+
+    return [line.split(",")[0] for line in printed.getvalue().splitlines()[1:]]
+
+
+# The example's own request at 20:00 on 6 January 2027. src/main.tests gets this reply.
+evenings = [10_800, 70_739, 97_200, 157_218, 183_600, 243_699, 270_000, 330_182]
+steps = play(1_799_265_600, True, evenings, covered=356_400)
+assert steps[-2:] == ["Sun 15:43:02 UTC on", "Sun 23:00:00 UTC off"], steps
