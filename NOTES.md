@@ -11,7 +11,7 @@ These hold for both versions of the protocol.
 3. A sunset later than my rule's ending time never leaves the light on all night. The rule is over by that time, or on vacation, within the variation of it.
 4. I get a schedule on days when the sun doesn't rise or doesn't set.
 5. Asking again never changes my schedule, even on vacation. A vacation moves each change by no more than I allowed, and never adds or drops one. It never makes a lit period more than five thirds as long as my rules asked.
-6. My switch is told to ask again before its schedule runs out.
+6. My switch is told to ask again before its schedule runs out. If it does as README.md says, it goes off when that runs out with no new one.
 7. Nobody can use the server to flood me: a reply is never larger than its request.
 8. My reply has every change that fits, up to 180 days ahead.
 9. I get status 7 exactly when my request has no other fault, a rule with a weekday mixes the clock and the sun, and my standard or my summer clock is more than 240 minutes from mean solar time, whatever the season. Every request with no fault gets a schedule.

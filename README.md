@@ -23,6 +23,8 @@ print("on" if state else "off", "now; ask again in", ask_again, "s")
 for (change,) in struct.iter_unpack(">I", reply[29:]):
     when = time.gmtime(now + (change & 0xFFFFFF))
     print(time.strftime("%a %H:%M:%S UTC", when), "on" if change >> 24 else "off")
+when = time.gmtime(now + covered)
+print(time.strftime("%a %H:%M:%S UTC", when), "off, if no new schedule has come")
 ```
 
 ## The protocol
@@ -89,7 +91,9 @@ Status 8 is for a saving of 0 with any of its ten bytes set. With any other savi
 - The two months are the same or neighbors, as December and January are.
 - The offset plus the saving is over 840.
 
-If no reply comes, keep following the last schedule, and retry at growing intervals. Ask at once when the rules or the settings change.
+If no reply comes, keep following the last schedule, and retry at growing intervals. **When the seconds that it covers have passed and no new schedule has come, go off,** and keep retrying. Its last change may have been to on. A larger request lasts through a longer outage: one daily rule is covered for four days in 64 bytes, and for 146 in 1,200.
+
+Ask at once when the rules or the settings change.
 
 ## What rules mean
 The light is on whenever any rule has it on. A rule applies to each date that has one of its weekdays, and takes its start and its end from that date. But these take their end from the next date:
@@ -176,10 +180,11 @@ These are proved, from a request's bytes to its reply's, for any time within 18,
 - That a vacation moves changes at all, spreads them over all that its limits allow, and differs from seed to seed.
 - That version 1, and any request with no marked rule, gets the same replies from one release to the next.
 - That the months have their real lengths. They agree with Stet's own calendar for the years 0 to 9999.
+- That the Python above makes each change, and goes off when its schedule runs out.
 - Receiving datagrams, serving many switches at once, outlasting a network error, and stopping.
 
 ## The code
-In src/, main has the socket and wire the bytes. planner joins the rest, in this order: sun, clocks (daylight saving, on gregorian's dates), calendar, rules, periods (merging), vacation and schedule. Two files only define what's claimed: protocol has the tables of bytes, and promises has what a household's light should do, with its lemmas in src/proofs/. test/run.stet tries the built server.
+In src/, main has the socket and wire the bytes. planner joins the rest, in this order: sun, clocks (daylight saving, on gregorian's dates), calendar, rules, periods (merging), vacation and schedule. Two files only define what's claimed: protocol has the tables of bytes, and promises has what a household's light should do, with its lemmas in src/proofs/. test/run.stet tries the built server, and test/readme_switch.py the Python above.
 
 The server uses one core and about 4 MB. A request's work grows with the days that its schedule covers. These are replies a second, measured over the loopback address with about eight requests waiting:
 
