@@ -15,11 +15,13 @@ import ./units { hour, minute }
 
 with scenarios
 
+fn set_clock(now: Moment) { move_clock(now - Moment.from_ms(checkpoint().at)) }
+
 // Starts the server with its clock at `now`, and connects the client "switch" to it.
 fn with_server(now: Str, scenario: fn()) {
   scenarios.run(main, settings: ["--listen", "127.0.0.1:8090"], () => {
     udp_connect_to("switch", 8090)
-    move_clock((time.parse(now) else panic("a bad time")) - Moment.from_ms(checkpoint().at))
+    set_clock(time.parse(now) else panic("a bad time"))
     scenario()
   })
 }
@@ -454,6 +456,41 @@ test "a datagram that isn't a request gets no reply" {
     expect send(padded(hex("44534b52 0000002a 01"))).is_empty()
     expect send(padded(hex("44534b51 0000002a 01"), 1201)).is_empty()
     expect not send(padded(hex("44534b51 0000002a 01"), 1200)).is_empty()
+  })
+}
+
+test "a server whose clock is before 2025 is silent, and answers as soon as it gets there" {
+  request = request_from(in_london([six_to_eleven]))
+  version_1 = request_from(Household { ..in_london([six_to_eleven]), daylight_saving: none })
+  version_9 = padded(hex("44534b51 0000002a 09"))
+  unset = Moment.from_seconds(each(-1, 0, 946_684_800, 1_735_689_599))
+  with_server("2027-01-06T12:00:00Z", () => {
+    for datagram in [request, version_1, version_9] {
+      set_clock(unset)
+      expect send(datagram).is_empty()
+    }
+
+    set_clock(Moment.from_seconds(1_735_689_600))
+    reply = send(request)
+    expect time_of(reply) == 1_735_689_600 and reply[28] == 0
+    expect times_in(reply)[..2] == [64_800, 82_800]
+    expect send(version_9) == hex("44534b52 0000002a 01 01")
+  })
+}
+
+test "a server that starts with its clock before 2025 says so once, and keeps running" {
+  (now, lines) = each((-1, 1), (0, 1), (1_735_689_599, 1), (1_735_689_600, 0))
+  scenarios.run(main, autostart: false, settings: ["--listen", "127.0.0.1:8090"], () => {
+    set_clock(Moment.from_seconds(now))
+    since = checkpoint()
+    scenarios.start([])
+    udp_connect_to("switch", 8090)
+    for _ in 0..2 { expect send(evening_request()).is_empty() == (lines == 1) }
+
+    set_clock(Moment.from_seconds(january_noon))
+    expect time_of(send(evening_request())) == january_noon
+    expect since.log_lines().size == lines and since.exit_codes().is_empty()
+    expect since.log_lines().all(line => line.contains("clock is before 2025"))
   })
 }
 
