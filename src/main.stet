@@ -87,9 +87,12 @@ fn handle_datagram(socket: net.Socket, datagram: Datagram) {
     to == datagram.sender and bytes.size <= datagram.bytes.size
   }
 
+  // No switch is told anything by a clock that's before 2025.
   claim before Udp.reply(_, _, bytes) {
     any Clock.now() returned now {
-      answer(datagram.bytes, now.seconds()) is some(reply) and reply == bytes
+      now.seconds() >= 1_735_689_600
+        and answer(datagram.bytes, now.seconds()) is some(reply)
+        and reply == bytes
     }
   }
 
