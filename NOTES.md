@@ -5,7 +5,7 @@
 2. **Should a marked rule be skipped when that makes a clock change open a gap?** Take 23:00 until 00:55, a marked 00:55 until 01:30, and 01:30 until 03:00, in London. When the clocks go forward, the marked rule lasts five minutes. The ticket measures it alone and skips it, so the lamp would go off and on again, which rule 10 forbids. For now rule 10 wins, and the light stays on.
 
 ## Rules that must always hold
-These hold for both versions of the protocol.
+These hold for both versions of the protocol. Those that promise a reply hold from 1 January 2025 at 00:00 UTC, by the server's clock.
 1. My switch's changes alternate between on and off, in time order, starting from its present state.
 2. My light is on exactly when one of my rules says so, however they overlap. No change is skipped.
 3. A sunset later than my rule's ending time never leaves the light on all night. The rule is over by that time, or on vacation, within the variation of it.
@@ -19,11 +19,13 @@ These hold for both versions of the protocol.
 11. My version 1 request gets exactly the reply that it got before there was a version 2.
 12. A rule that I've marked "skip it when it's short" lights for ten minutes or more, or not at all, on vacation too. Only rule 10 outranks that, and then the marked rule just keeps a lit lamp on.
 13. My request with no marked rule gets exactly the reply that it got before there were marks.
+14. A server whose clock is before 2025 sends nothing. From then on, it answers every request.
 
 ## Other rules that a user would notice
 - Sunrise and sunset are when the sun's upper edge meets a level horizon at sea level. Hills and height are ignored.
 - A date on which the sun is down at solar noon counts as polar night. Near a pole it can rise or set at any hour, so that can put a sunrise or a sunset half a day out within 6 km of one, and about two hours out at 22 km.
 - Shifts apply to a polar stand-in too. So "half an hour before sunset until sunrise" lights half an hour of each night under the midnight sun.
+- The line about a clock that's before 2025 is only written at the start. If the clock is put back that far later, the server goes silent without one.
 - A change at the very second of a request is part of the present state.
 - A request with several faults is told of the first in this order: version, size, offset, location, daylight saving, and then its rules or their number. So an offset of 841 gets status 4, whatever its saving.
 - A rule with no weekdays is accepted and does nothing, marked or not. With no rules, the light is off.

@@ -5,7 +5,9 @@ A UDP server that lets a cheap wall switch follow the seasons. The switch sends 
     stet build
     tmp/main --listen 127.0.0.1:7878
 
-The server saves nothing, and stops on SIGTERM. Keep its clock right, since every schedule starts from it. This Python plays a switch in London with the rule above:
+The server saves nothing, and stops on SIGTERM. Keep its clock right, since every schedule starts from it. While that's before 1 January 2025 at 00:00 UTC, the server replies to nothing, so switches keep their last schedule. It says so on standard error if it starts that way, and answers as soon as its clock reaches that time, with no restart.
+
+This Python plays a switch in London with the rule above:
 
 ```python
 import socket, struct, time
@@ -80,7 +82,7 @@ Adding 0x80 to the weekdays **marks** the rule "skip it when it's short". So 0xF
 | 28 | u8 | The present state: 1 for on, 0 for off |
 | 29 | 4 bytes each | The changes: a u8 of the new state, and a u24 of seconds |
 
-The status is 1 for any version but 1 or 2, 2 for a request under 64 bytes, 3 if the number of rules doesn't match the bytes, 4 for a bad offset, 5 for a bad location, 6 for a bad rule, 7 for a distant clock and 8 for bad daylight saving. A datagram that's under 10 bytes, is over 1,200 or doesn't begin with `DSKQ` gets no reply.
+The status is 1 for any version but 1 or 2, 2 for a request under 64 bytes, 3 if the number of rules doesn't match the bytes, 4 for a bad offset, 5 for a bad location, 6 for a bad rule, 7 for a distant clock and 8 for bad daylight saving. A datagram that's under 10 bytes, is over 1,200 or doesn't begin with `DSKQ` gets no reply. Nor does any other while the server's clock is before 2025.
 
 A request gets status 7 when it has no other fault, and both of these are true:
 - Some rule with at least one weekday has a clock time at one end, and sunrise or sunset at the other.
@@ -134,6 +136,7 @@ In London, "06:30 until sunrise" lights for five seconds on 12 September 2027, a
 - **The polar stand-ins count as a sunrise and a sunset.** So "sunset until 02:00" lights two hours of Vardø's midnight sun.
 - **A switch needs new settings if the law changes.** The server knows no time zones, and follows the dates that it's sent.
 - **Clocks that follow no such yearly rule, like Morocco's, aren't covered.** There, and in version 1, one offset holds for a whole reply. After the clocks change, a switch's clock times are out until it asks again with its new offset.
+- **A server's clock that's wrong, but in 2025 or later, isn't noticed.** Switches get status 0, and follow a schedule for the wrong time.
 - **Nothing is signed or encrypted.** Someone on the path can read a home's location, see that it's in vacation mode, and forge a reply.
 - **Floods are for the network to prevent.** There's no quota, so a sender that's faster than the server crowds out the rest until it stops. That takes about 250 of the slowest requests a second. Switches keep their last schedule meanwhile.
 
@@ -141,7 +144,8 @@ In London, "06:30 until sunrise" lights for five seconds on 12 September 2027, a
 These are proved, from a request's bytes to its reply's, for any time within 18,000 years of 1970. The proofs take the formulas for the sun's position, solar noon and solar midnight as given. They also trust the server's clock, and show that a reply is handed to the network, not that it arrives.
 
 **Replies**
-- Every request is answered. A valid one gets its household's schedule for the server's present time. Any other gets a status that names a fault it has, and status 7 comes exactly as described above.
+- While the server's clock is before 2025, it sends no reply.
+- From then on, every request is answered. A valid one gets its household's schedule for the server's present time. Any other gets a status that names a fault it has, and status 7 comes exactly as described above.
 - Every field is read, and every byte written, as the tables above say.
 - A datagram gets at most one reply, which goes to its sender and is no larger than it was. One that isn't a request gets none.
 - Working out a reply always ends, and can't fail except at the one check below.
@@ -178,10 +182,10 @@ These are proved, from a request's bytes to its reply's, for any time within 18,
 **Only tested**
 - That the calculated sun matches the real one. Its times are within a minute of an almanac's at five solstices, and of a second formula up to 60° from the equator until 2100. Beyond 60°, its height agrees with that formula's to 0.05° through 2027, or 0.25° at the poles themselves. That can be a large error in time on days when the sun barely crosses the horizon.
 - That a vacation moves changes at all, spreads them over all that its limits allow, and differs from seed to seed.
-- That version 1, and any request with no marked rule, gets the same replies from one release to the next.
+- That version 1, and any request with no marked rule, gets the same replies from one release to the next, from 2025 on.
 - That the months have their real lengths. They agree with Stet's own calendar for the years 0 to 9999.
 - That the Python above makes each change, and goes off when its schedule runs out.
-- Receiving datagrams, serving many switches at once, outlasting a network error, and stopping.
+- Receiving datagrams, serving many switches at once, outlasting a network error, the line about an unset clock, and stopping.
 
 ## The code
 In src/, main has the socket and wire the bytes. planner joins the rest, in this order: sun, clocks (daylight saving, on gregorian's dates), calendar, rules, periods (merging), vacation and schedule. Two files only define what's claimed: protocol has the tables of bytes, and promises has what a household's light should do, with its lemmas in src/proofs/. test/run.stet tries the built server, and test/readme_switch.py the Python above.

@@ -21,6 +21,9 @@ claim never uses Udp.reply except [handle_datagram]
 
 data Datagram { sender: net.Peer, bytes: List<u8> }
 
+// A clock that's before 1 January 2025 can't have been set. A wrong one that's later isn't noticed.
+fn is_set(now: ClockTime) -> Bool { now >= 1_735_689_600 }
+
 // Returns the reply to a datagram that arrives at the Unix time `now`, or none to stay silent.
 fn answer(datagram: [u8], now: ClockTime) -> List<u8>? {
   claim never panics except [sun.sundial_is_far_off]
@@ -97,9 +100,17 @@ fn handle_datagram(socket: net.Socket, datagram: Datagram) {
   }
 
   claim Udp.reply.calls.size <= 1
-  claim if protocol.is_request(datagram.bytes) { Udp.reply called }
 
-  reply = answer(datagram.bytes, Clock.now().seconds()) else return
+  // Only such a clock leaves a request unanswered.
+  claim if protocol.is_request(datagram.bytes) {
+    Udp.reply called or any Clock.now() returned now { now.seconds() < 1_735_689_600 }
+  }
+
+  // A switch that hears nothing keeps its last schedule, which is better than a wrong one.
+  now = Clock.now().seconds()
+  if not is_set(now) { return }
+
+  reply = answer(datagram.bytes, now) else return
 
   // If this reply isn't sent, the switch asks again, as it does when one is lost.
   _ = Udp.reply(socket, datagram.sender, reply)
@@ -135,6 +146,10 @@ fn main() {
   Options { listen: address } = cli.read<Options>("dusk")
   _serving = serving.begin()
   socket = net.listen_udp(address.host, address.port)
+  if not is_set(Clock.now().seconds()) {
+    Log.line("the clock is before 2025, so no request is answered until it's set")
+  }
+
   Console.line("listening on {address}")
   tasks.cancel_when(() => serve(socket), () => { _ = Signal.wait_for_term() })
 }
