@@ -12,6 +12,7 @@ import ./rules { Mark, Rule }
 import ./schedule { Change }
 import ./sun { Location }
 import ./units { hour, minute }
+import ./vacation { Vacation }
 
 with scenarios
 
@@ -431,6 +432,72 @@ test "each marked rule is measured alone, and other rules light as usual" {
   ]))
   expect january_times([marked(six_to_eleven), daily(clock(7), clock(7, 2))])[..4]
     == [21_600, 39_600, 68_400, 68_520]
+}
+
+test "five skipped seconds between two rules don't blink the lamp off" {
+  (before, after) = (daily(clock(5), clock(6, 30)), daily(:sunrise(0), clock(9)))
+  home = in_london([before, each(marked(until_sunrise), until_sunrise), after])
+  reply = reply_to(home, 1_820_664_000)
+  expect reply[28] == 0 and reply.be32(24) == 403_200
+  expect times_in(reply) == [57_600, 72_000, 144_000, 158_400, 230_400, 244_800, 316_800, 331_200]
+
+  away = Household { ..home, vacation: Vacation { seed: 9, variation: 30 * minute } }
+  expect times_in(reply_to(away, 1_820_664_000))[..4] == [58_372, 70_241, 145_706, 157_769]
+}
+
+test "a rule from sunset that the clocks make short doesn't blink the lamp off" {
+  home = in_london([
+    daily(clock(12), :sunset(0)),
+    marked(daily(:sunset(0), clock(19, 35))),
+    daily(clock(19, 35), clock(23)),
+  ])
+  reply = reply_to(home, 1_806_192_000)
+  expect reply[28] == 0 and times_in(reply)[..4] == [39_600, 79_200, 126_000, 165_600]
+}
+
+const five_to_six = daily(clock(17), clock(18))
+
+test "skipped rules in a row keep the lamp on for 19 minutes, and not for 20" {
+  (minutes, expected): (Int, List<Int>) =
+    each((19, [18_000, 39_600]), (20, [18_000, 21_600, 22_800, 39_600]))
+  home = in_london([
+    five_to_six,
+    marked(nine_minutes),
+    marked(daily(clock(18, 9), clock(18, 18))),
+    marked(daily(clock(18, 18), clock(18, minutes))),
+    daily(clock(18, minutes), clock(23)),
+  ])
+  reply = reply_to(home, january_noon, size: 71)
+  expect reply[28] == 0 and times_in(reply)[..expected.size] == expected
+}
+
+test "a skipped rule keeps the lamp on only if it covers the whole gap" {
+  skipped = marked(daily(clock(18), clock(18, 5)))
+  expect january_times([five_to_six, skipped, daily(clock(18, 6), clock(23))])[..4]
+    == [18_000, 21_600, 21_960, 39_600]
+
+  home = in_london([five_to_six, skipped, daily(clock(18, 5), clock(23))])
+  reply = reply_to(home, 1_799_258_520)  // 18:02
+  expect reply[28] == 1 and times_in(reply)[0] == 17_880
+}
+
+test "a skipped rule joins marked rules too, but not another that's skipped" {
+  expect january_times([
+    marked(five_to_six),
+    marked(daily(clock(17, 58), clock(18, 7))),
+    marked(daily(clock(18, 6), clock(23))),
+  ])[..2] == [18_000, 39_600]
+  expect january_times([
+    marked(daily(clock(17, 55), clock(18))),
+    marked(daily(clock(18), clock(18, 5))),
+    daily(clock(18, 5), clock(23)),
+  ])[..2] == [21_900, 39_600]
+}
+
+test "marked rules that nearly meet leave their short gap" {
+  home = in_london([marked(daily(clock(7), clock(17))), marked(daily(:sunset(0), clock(23)))])
+  reply = reply_to(home, 1_802_001_600)
+  expect reply[28] == 1 and times_in(reply)[..2] == [18_000, 18_025]
 }
 
 test "the mark isn't a weekday, so alone it can't get a distant clock refused" {
