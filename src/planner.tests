@@ -1,6 +1,7 @@
 import sim
 import ./fixtures {
   at, autumn, clock, daily, in_london, is_about, london, marked, reykjavik, spring, tromso,
+  uk_saving,
 }
 import ./schedule { Change }
 import ./units { day, hour, minute }
@@ -323,6 +324,47 @@ test "marked rules around a clock change match the slow model" (vacation: Vacati
     .flat_map(period => [period.start, period.end])
     .filter(time => now < time < now + 15_552_000)
   expect home.plan(now, room: 100).changes.map(change => change.time) == times.first_items(100)
+}
+
+// Short rules that mostly meet, around a sunrise or a sunset in London on the day after `now`.
+// Each end is by the clock or by the sun.
+fn rules_around_the_sun(now: ClockTime) -> List<Rule> {
+  date = calendar.dates(london, 0, uk_saving, now + day, now + day)[0]
+  is_morning = Sim.below(2) == 0
+  sun = if is_morning { date.sunrise } else { date.sunset }
+  reading = sun - date.clock_time(12 * hour) + 12 * hour
+
+  var marks = List<Mark>(), shift = -Sim.below(30) * minute
+  for _ in 0..3 + Sim.below(6) {
+    by_sun: Mark = if is_morning { :sunrise(shift) } else { :sunset(shift) }
+    marks.push(if Sim.below(2) == 0 { by_sun } else { clock(0, (reading + shift) / minute) })
+    shift += (1 + Sim.below(12)) * minute
+  }
+
+  // Now and then one is left out, or overlaps the next.
+  var listed = List<Rule>()
+  for i in 1..marks.size {
+    rule = daily(marks[i - 1], marks[min(i + Sim.below(6) / 5, marks.size - 1)])
+    if Sim.below(6) < 5 { listed.push(Rule { ..rule, skips_short: Sim.below(3) > 0 }) }
+  }
+
+  listed
+}
+
+test "a mark never opens a gap of under twenty minutes in unbroken light" (moment: Moment) {
+  is_by_sun = Sim.below(3) > 0
+  now = if is_by_sun { moment.seconds() } else { at([spring, autumn][Sim.below(2)]) }
+  home = in_london(if is_by_sun { rules_around_the_sun(now) } else { rules_around_the_jump() })
+  plain = Household { ..home, rules: home.rules.map(rule => Rule { ..rule, skips_short: false }) }
+  without_marks = plain.plan(now, room: 10_000)
+  changes = home.plan(now, room: 100).changes
+  for i in 1..changes.size {
+    (off, on) = (changes[i - 1].time, changes[i].time)
+    if changes[i].is_on and on - off < 1200 {
+      expect not without_marks.is_on_at(off)
+        or without_marks.changes.any(change => off < change.time < on)
+    }
+  }
 }
 
 // The lit periods of a full schedule, from a noon at which the light is off.

@@ -170,6 +170,29 @@ pub proof fn no_mark_opens_a_gap(home: Household, rule: Rule, number: Int, time:
   }
 }
 
+// ## What a mark does to the light around it
+
+// Some rule would have the light on at `time`, if none were marked.
+spec fn Household.is_lit_without_marks(self, time: Int) -> Bool {
+  any number in -last_number..=last_number {
+    any rule in @rules { rule.spans(@date(number), time) }
+  }
+}
+
+// Light that would be unbroken without marks never goes off for less than twenty minutes.
+pub proof fn no_mark_opens_a_short_gap(home: Household, start: Int, end: Int, time: Int) {
+  require start <= time < end < start + 1200, home.wants_light(start - 1), home.wants_light(end)
+  require every between in start..end { home.is_lit_without_marks(between) }
+  claim home.wants_light(time)
+}
+
+// The lamp only comes on or goes off where a period that isn't skipped starts or ends.
+pub proof fn skipped_periods_never_switch(home: Household, time: Int) {
+  require home.wants_change(time)
+  claim home.is_lit_outright(time) == home.wants_light(time)
+  claim home.is_lit_outright(time - 1) == home.wants_light(time - 1)
+}
+
 // ## What a vacation makes of that
 
 // Where a vacation's draw puts the change that the rules want at `time`. It knows nothing of marks.
