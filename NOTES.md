@@ -1,9 +1,5 @@
 # Notes
 
-## Open questions
-1. **May a vacation cut a marked rule below ten minutes?** The ticket says that a rule that's long enough lights just as it would without the mark, and also that it must light for ten minutes or not at all. A vacation can cut "18:00 until 18:10" to 200 seconds, and rule 5 forbids dropping it. For now the ten minutes win: on just the days when a vacation would cut it below that, the period keeps its times from home.
-2. **Should a marked rule be skipped when that makes a clock change open a gap?** Take 23:00 until 00:55, a marked 00:55 until 01:30, and 01:30 until 03:00, in London. When the clocks go forward, the marked rule lasts five minutes. The ticket measures it alone and skips it, so the lamp would go off and on again, which rule 10 forbids. For now rule 10 wins, and the light stays on.
-
 ## Rules that must always hold
 These hold for both versions of the protocol. Those that promise a reply hold from 1 January 2025 at 00:00 UTC, by the server's clock.
 1. My switch's changes alternate between on and off, in time order, starting from its present state.
@@ -15,11 +11,12 @@ These hold for both versions of the protocol. Those that promise a reply hold fr
 7. Nobody can use the server to flood me: a reply is never larger than its request.
 8. My reply has every change that fits, up to 180 days ahead.
 9. I get status 7 exactly when my request has no other fault, a rule with a weekday mixes the clock and the sun, and my standard or my summer clock is more than 240 minutes from mean solar time, whatever the season. Every request with no fault gets a schedule.
-10. With one unchanged request, my clock times follow my household's clocks on every date, as that request describes them. A clock change never lights a rule twice for one date, or opens a gap between rules that meet at a clock time.
+10. With one unchanged request, my clock times follow my household's clocks on every date, as that request describes them. A clock change never lights a rule twice for one date, or opens a gap between rules that meet at a clock time, unless skipped periods then fill twenty minutes or more in a row.
 11. My version 1 request gets exactly the reply that it got before there was a version 2.
-12. A rule that I've marked "skip it when it's short" lights for ten minutes or more, or not at all, on vacation too. Only rule 10 outranks that, and then the marked rule just keeps a lit lamp on.
+12. A rule that I've marked "skip it when it's short" lights for ten minutes or more, or not at all, on vacation too. A period that's skipped can only keep a lit lamp on, for rule 15.
 13. My request with no marked rule gets exactly the reply that it got before there were marks.
 14. A server whose clock is before 2025 sends nothing. From then on, it answers every request.
+15. At home, marking a rule never opens a gap of under twenty minutes in light that would be unbroken without marks. A skipped period never switches my lamp on or off.
 
 ## Other rules that a user would notice
 - Sunrise and sunset are when the sun's upper edge meets a level horizon at sea level. Hills and height are ignored.
@@ -30,6 +27,5 @@ These hold for both versions of the protocol. Those that promise a reply hold fr
 - A request with several faults is told of the first in this order: version, size, offset, location, daylight saving, and then its rules or their number. So an offset of 841 gets status 4, whatever its saving.
 - A rule with no weekdays is accepted and does nothing, marked or not. With no rules, the light is off.
 - A marked rule is measured alone, in elapsed seconds, over its whole period for a date, and before any vacation. Under 600 it's skipped, and takes no room in the reply.
-- A marked rule between two clock times that are ten minutes or more apart can be cut short by the clocks going forward. It's then skipped, except in a gap between lit periods that such rules fill completely.
 - A vacation varies the periods after they're merged, so rules that touch never open a gap. A change moves at most a third of the way into the period or gap beside it. Each end of a lit period also moves outward by at most a third of that period's length. Thirds are rounded down to a second, and changes spread over all that these limits allow.
 - If those moves would leave a merged period under 600 seconds, and a marked rule that's long enough lights any of it, neither of its ends moves. Every other change moves as it would without the mark.

@@ -124,15 +124,15 @@ Send the household's local offset. With a clock from a distant time zone, a rule
 ## Skipping a rule when it's short
 In London, "06:30 until sunrise" lights for five seconds on 12 September 2027, and for under ten minutes on 15 other mornings that year. Marked, it's `ff 00 01 86 01 00 00`, and leaves those mornings dark. So that September it first lights on the 19th, for 11 minutes.
 
-- On a date when a marked rule would be on for less than 600 seconds, it does nothing, and takes no room in the reply. Otherwise it lights as it would without the mark.
+- On a date when a marked rule would be on for less than 600 seconds, it's skipped: it never switches the lamp on or off, and takes no room in the reply. Otherwise it lights as it would without the mark.
 - That goes for every kind of start and end. The length is the whole period's, in elapsed seconds, even if it runs past midnight or began before the request.
 - Each marked rule is measured alone, whatever other rules touch or overlap it.
-- **A vacation** never changes what's skipped. If it would cut a lit period below ten minutes, and a marked rule lights any of that period, then the period keeps its times from home.
-- **Skipping can leave a short gap** between the rules on either side.
-- **A rule between two clock times isn't skipped if only a clock change would open that gap.** When London's clocks go forward, a marked "00:55 until 01:30" lasts five minutes, and is skipped. But between "23:00 until 00:55" and "01:30 until 03:00", it keeps the light on. That's the only way for a marked rule to light for less than ten minutes, and it never switches the lamp on or off. A rule with sunrise or sunset at either end is skipped whenever it's short, even if a clock change made it so.
+- **Skipping doesn't make the lamp blink off.** Take a gap between two periods that aren't skipped. If it lasts under 1,200 elapsed seconds, and skipped periods cover all of it, the lamp stays on through it. So between "05:00 until 06:30" and "sunrise until 09:00", the rule above keeps the lamp on for its five seconds. That goes for every kind of start and end, on any date. Any other gap stays as it is, and a skipped period lights nothing else.
+- **A vacation** never changes what's skipped, and varies a joined period as one. If it would cut a lit period below ten minutes, and a marked rule that isn't skipped lights any of that period, then the period keeps its times from home.
 
 ## Limits
 - **A rule's wording decides the day on which it ends,** and never where the sun is that day. Near the divide at noon, that can surprise: in Tokyo "sunset until 11:45" never lights, and in Nome at midwinter "12:00 until sunrise" never goes off.
+- **Skipped periods in a row can leave a gap of twenty minutes or more,** and a clock change can bring them to that. Take marked rules from 00:40 until 00:49, 00:49 until 00:55 and 00:55 until 01:30, with light before and after. London's lamp stays on, except on the night when the clocks go forward, and all three are skipped.
 - **The polar stand-ins count as a sunrise and a sunset.** So "sunset until 02:00" lights two hours of Vardø's midnight sun.
 - **A switch needs new settings if the law changes.** The server knows no time zones, and follows the dates that it's sent.
 - **Clocks that follow no such yearly rule, like Morocco's, aren't covered.** There, and in version 1, one offset holds for a whole reply. After the clocks change, a switch's clock times are out until it asks again with its new offset.
@@ -157,7 +157,7 @@ These are proved, from a request's bytes to its reply's, for any time within 18,
 - Asking again changes nothing. Where two schedules for the same settings overlap, they agree, on vacation too.
 
 **Rules**
-- At home, a switch that obeys its schedule is on exactly when one of its rules says so, as "What rules mean" describes.
+- At home, a switch that obeys its schedule is on exactly when one of its rules says so, as "What rules mean" and "Skipping a rule when it's short" describe.
 - A rule from sunset until a clock time leaves the light off from its ending time until its next start, however late the sun sets. Only another rule can light it in between. On vacation, it can go off later and come on earlier, by up to the variation.
 - Each date has a sunrise and a sunset. Each is a second at which the calculated sun crosses the horizon. If the sun is down at solar noon, or up at solar midnight, that time stands in.
 
@@ -168,14 +168,16 @@ These are proved, from a request's bytes to its reply's, for any time within 18,
 - If one rule ends at the clock time at which another starts, they still meet when the clocks change, unless one of them is marked and skipped.
 
 **Marked rules**
-- A marked rule is skipped on just the dates when it would last under ten minutes, with one exception. If it's between two clock times, and is short only because the clocks go forward, it still joins the light before it to the light after it. That's proved for one such rule, and only tested for two in a row.
-- Apart from that exception, when a marked rule lights, the lamp is on for ten minutes or more, on vacation too.
+- A marked rule is skipped on just the dates when it would last under ten minutes. Skipped periods keep the lamp on through just the gaps described above.
+- At home, marks never open a gap of under twenty minutes in light that would be unbroken without them.
+- A skipped period never switches the lamp on or off. Each change comes from the start or the end of a period that isn't skipped.
+- When a marked rule lights and isn't skipped, the lamp is on for ten minutes or more, on vacation too.
 - With no marked rule, nothing is skipped, and a vacation holds no period to its times from home.
 
 **Vacations**
 - The changes are exactly those that the rules want, each moved by no more than the variation. None is added, dropped or swapped, though one can move into or out of the time that a schedule covers.
 - Each lit period, and each gap, keeps at least a third of its length.
-- Each end of a lit period moves by at most a third of the period's length, so it's never more than five thirds as long as the rules asked. Rules that touch or overlap count as one period.
+- Each end of a lit period moves by at most a third of the period's length, so it's never more than five thirds as long as the rules asked. Rules that touch or overlap, or that skipped periods join, count as one period.
 
 **Checked on every call:** that the calculated solar noon and midnight are within 30 minutes of 12:00 and 00:00 by mean solar time. If they weren't, that request would get no reply. It depends only on the time, and a test that samples the whole range finds them within 20.
 

@@ -95,22 +95,37 @@ pub fn close_gaps(periods: [Period], fillers: [Period], limit: Int) -> List<Peri
 
   if fillers.is_empty() { return copy periods }
 
-  var gaps = List<Period>()
-  for i in 1..periods.size {
-    invariant are_in_range(gaps)
+  // Both lists can have a hundred periods a day, so this goes through each just once.
+  var joined = List<Period>(), next = 0
+  for at, period in periods {
+    invariant 0 <= next <= fillers.size
+    invariant every passed in 0..next { at > 0 and fillers[passed].end < periods[at - 1].start }
+    invariant every earlier in joined { at > 0 and earlier.start <= periods[at - 1].start }
+    invariant every time: Int {
+      is_lit(joined, time)
+        == (is_lit(periods[..at], time) or is_filled_before(periods, fillers, limit, at, time))
+    }
 
-    gap = Period { start: periods[i - 1].end, end: periods[i].start }
-    is_covered = fillers.any(filler => filler.start <= gap.start and gap.end <= filler.end)
-    if is_covered and gap.length() < limit { gaps.push(gap) }
+    while next < fillers.size and fillers[next].end < period.start { next += 1 }
+
+    gap = Period {
+      start: if at > 0 { periods[at - 1].end } else { period.start },
+      end: period.start,
+    }
+
+    is_covered = fillers.get(next) is some(filler) and filler.start <= gap.start
+    start = if is_covered and gap.length() < limit { gap.start } else { period.start }
+    add_latest(edit joined, Period { start, end: period.end })
   }
 
   prove every time: Int {
-    is_lit(gaps, time) == is_in_filled_gap(periods, fillers, limit, time)
+    is_in_filled_gap(periods, fillers, limit, time)
+      == is_filled_before(periods, fillers, limit, periods.size, time)
   } by {
     filled_gaps_are_listed(periods, fillers, limit, time)
   }
 
-  merge(gaps + periods)
+  joined
 }
 
 // Some of the time in `period` is lit.

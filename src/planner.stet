@@ -21,8 +21,8 @@ pub data Household {
 // What a household's rules make of some dates. Each list is merged.
 data Lighting {
   lit: List<Period> = [],
-  marked: List<Period> = [],     // The part of that which marked rules light.
-  cut_short: List<Period> = [],  // These are skipped only because the clocks go forward.
+  marked: List<Period> = [],   // The part of that which marked rules light.
+  skipped: List<Period> = [],  // What marked rules would light, if it weren't short.
 }
 
 // Adds each date from the one that has the time `first` to the one that has `last`.
@@ -37,7 +37,7 @@ fn Household.add_dates(self, edit lighting: Lighting, first: Int, last: Int) {
   dates = calendar.dates(@location, @offset, @daylight_saving, first, last)
   lit = rules.periods_on(@rules, dates)
   marked = rules.periods_on(@rules.filter(rule => rule.skips_short), dates)
-  cut_short = rules.cut_short_on(@rules, dates)
+  skipped = rules.skipped_on(@rules, dates)
 
   spec from = number_at(@offset, first)
   spec to = number_at(@offset, last + day)
@@ -46,16 +46,16 @@ fn Household.add_dates(self, edit lighting: Lighting, first: Int, last: Int) {
   prove every time: Int { is_lit(lit, time) == @is_lit_by_dates(from, to, time) }
   prove every time: Int { is_lit(marked, time) == @is_marked_by_dates(from, to, time) }
   prove every time: Int {
-    is_lit(cut_short, time) == @is_cut_short_by_dates(from, to, time)
+    is_lit(skipped, time) == @is_skipped_by_dates(from, to, time)
   }
 
   lighting.lit = periods.merge(lighting.lit + lit)
   lighting.marked = periods.merge(lighting.marked + marked)
-  lighting.cut_short = periods.merge(lighting.cut_short + cut_short)
+  lighting.skipped = periods.merge(lighting.skipped + skipped)
 }
 
 // How far away a period can be, and still affect the light at some time.
-fn Household.reach(self) -> Int { @vacation.reach() + rules.cut_short_span }
+fn Household.reach(self) -> Int { @vacation.reach() + rules.shortest_gap }
 
 pub fn Household.plan(self, now: ClockTime, room: Size) -> Schedule {
   claim result.now == now and result.changes.size <= room
@@ -92,8 +92,8 @@ pub fn Household.plan(self, now: ClockTime, room: Size) -> Schedule {
     last = end + @reach() + rules.reach_before
     @add_dates(edit lighting, first, last)
 
-    // A clock change never opens a gap, even by making a marked rule short.
-    lit = periods.close_gaps(lighting.lit, lighting.cut_short, limit: rules.cut_short_span)
+    // Skipping a period mustn't make the lamp blink off between two others.
+    lit = periods.close_gaps(lighting.lit, lighting.skipped, limit: rules.shortest_gap)
     drawn = @vacation.vary(lit)
     varied = vacation.keep_marked_long(lit, drawn, lighting.marked)
 

@@ -57,30 +57,42 @@ test "an evening rule never lights the small hours, at any latitude in any week"
   }
 }
 
+// Steps from one period to another, to see whether they leave no second out from `start` to `end`.
+fn are_chained(links: [Period], start: Int, end: Int) -> Bool {
+  var time = start
+  while time < end {
+    time = (links.first_where(link => link.start <= time < link.end) else return false).end
+  }
+
+  true
+}
+
 // A slow model, which takes every date of the longest schedule at once, and ten more on each side.
 fn Household.all_periods_around(self, now: ClockTime) -> List<Period> {
   dates = calendar.dates(@location, @offset, @daylight_saving, now - 10 * day, now + 190 * day)
-  standard = calendar.dates(@location, @offset, none, now - 10 * day, now + 190 * day)
-  var kept = List<Period>(), with_mark = List<Period>(), cut_short = List<Period>()
+  var kept = List<Period>(), with_mark = List<Period>(), skipped = List<Period>()
   for rule in @rules {
-    unmarked = Rule { ..rule, skips_short: false }
-    usual = rules.periods_on([unmarked], standard)
-    for i, period in rules.periods_on([unmarked], dates) {
+    for period in rules.periods_on([Rule { ..rule, skips_short: false }], dates) {
       if not rule.skips_short or period.length() >= 600 {
         kept.push(period)
         if rule.skips_short { with_mark.push(period) }
-      } else if rule.start is :clock(_) and rule.end is :clock(_) and usual[i].length() >= 600 {
-        cut_short.push(period)
+      } else {
+        skipped.push(period)
       }
     }
   }
 
-  // Each unbroken stretch of light runs from its first kept period to its last.
-  outright = periods.merge(kept)
-  lit = periods.merge(kept + cut_short).filter_map(stretch => {
-    inside = outright.filter(period => stretch.start <= period.start < stretch.end)
-    Period { start: (try inside.first()).start, end: (try inside.last()).end }
-  })
+  // The lamp stays on through a gap of under 1,200 seconds, if skipped periods cover all of it.
+  var lit = List<Period>()
+  for period in periods.merge(kept) {
+    if lit.last() is some(last)
+        and period.start - last.end < 1200
+        and are_chained(skipped, last.end, period.start) {
+      lit[lit.size - 1].end = period.end
+    } else {
+      lit.push(period)
+    }
+  }
 
   var varied = @vacation.vary(lit)
   for i, period in lit {
@@ -295,9 +307,22 @@ test "a rule that a clock change makes short is still skipped, unless it would c
     == [39_600, 46_500, 46_860, 50_400]
 }
 
-test "a marked rule that's short on every date leaves its gap, even when the clocks change" {
+test "a marked rule that's short on every date keeps the lamp on when the clocks change too" {
   chain: List<Rule> = [until_jump, marked(daily(clock(0, 55), clock(1))), daily(clock(1), clock(3))]
-  expect in_london(chain).times_from(spring)[..4] == [39_600, 46_500, 46_800, 50_400]
+  expect in_london(chain).times_from(spring)[..2] == [39_600, 50_400]
+}
+
+test "skipped periods leave their gap on the night that a clock change brings them to 20 minutes" {
+  chain: List<Rule> = [
+    daily(clock(23), clock(0, 40)),
+    marked(daily(clock(0, 40), clock(0, 49))),
+    marked(daily(clock(0, 49), clock(0, 55))),
+    over_jump,
+    after_jump,
+  ]
+
+  expect in_london(chain).times_from(spring)[..6]
+    == [39_600, 45_600, 46_800, 50_400, 122_400, 136_800]
 }
 
 // Rules that mostly meet, at times in and around the hour that London's clocks skip.
@@ -351,6 +376,15 @@ fn rules_around_the_sun(now: ClockTime) -> List<Rule> {
   listed
 }
 
+test "marked rules around the sun match the slow model" (moment: Moment, vacation: Vacation) {
+  now = moment.seconds()
+  home = Household { ..in_london(rules_around_the_sun(now)), vacation }
+  times = home.all_periods_around(now)
+    .flat_map(period => [period.start, period.end])
+    .filter(time => now < time < now + 15_552_000)
+  expect home.plan(now, room: 100).changes.map(change => change.time) == times.first_items(100)
+}
+
 test "a mark never opens a gap of under twenty minutes in unbroken light" (moment: Moment) {
   is_by_sun = Sim.below(3) > 0
   now = if is_by_sun { moment.seconds() } else { at([spring, autumn][Sim.below(2)]) }
@@ -391,6 +425,21 @@ test "a vacation leaves a marked rule its ten minutes, and otherwise moves it as
 test "a vacation doesn't stretch a skipped period back into the schedule" (vacation: Vacation) {
   home = Household { ..in_london([marked(daily(clock(18), clock(18, 9)))]), vacation }
   expect home.times_from(spring).is_empty()
+}
+
+test "a skipped period that joins two others doesn't hold them to their times from home" {
+  vacation = Vacation { seed: 9, variation: 30 * minute }
+  whole = Household { ..in_london([daily(clock(18), clock(18, 10))]), vacation }
+  joined = Household {
+    ..whole,
+    rules: [
+      daily(clock(18), clock(18, 3)),
+      marked(daily(clock(18, 3), clock(18, 7))),
+      daily(clock(18, 7), clock(18, 10)),
+    ],
+  }
+
+  expect joined.periods_from(spring) == whole.periods_from(spring)
 }
 
 test "a mark only holds the merged period that its rule lights" {

@@ -16,20 +16,20 @@ spec fn Household.is_lit_outright(self, time: Int) -> Bool {
   }
 }
 
-spec fn Household.is_cut_short(self, time: Int) -> Bool {
+spec fn Household.is_skipped(self, time: Int) -> Bool {
   any number in -last_number..=last_number {
-    any rule in @rules { rule.is_cut_short(@date(number), time) }
+    any rule in @rules { rule.skips(@date(number), time) }
   }
 }
 
-// The light would go off and on again around `time`, only because a clock change has made marked
-// rules short.
-spec fn Household.is_in_opened_gap(self, time: Int) -> Bool {
+// The light would go off around `time` for under twenty minutes, and skipped periods cover all of
+// that.
+spec fn Household.is_in_joined_gap(self, time: Int) -> Bool {
   any start in time - 1200..=time {
     any end in time + 1..start + 1200 {
       @is_lit_outright(start - 1)
         and @is_lit_outright(end)
-        and every between in start..end { not @is_lit_outright(between) and @is_cut_short(between) }
+        and every between in start..end { not @is_lit_outright(between) and @is_skipped(between) }
     }
   }
 }
@@ -38,7 +38,7 @@ spec fn Household.is_in_opened_gap(self, time: Int) -> Bool {
 pub spec fn Household.is_lit_by(self, rule: Rule, time: Int) -> Bool {
   any number in -last_number..=last_number {
     rule.lights(@date(number), time)
-      or (rule.is_cut_short(@date(number), time) and @is_in_opened_gap(time))
+      or (rule.skips(@date(number), time) and @is_in_joined_gap(time))
   }
 }
 
@@ -150,26 +150,6 @@ pub proof fn no_gap_opens(
   rules_follow_the_clocks(home, second, second_number)
 }
 
-// Nor does a mark open one. A rule whose clock times are ten minutes or more apart still joins the
-// light before it to the light after it, however little of it the clocks leave.
-pub proof fn no_mark_opens_a_gap(home: Household, rule: Rule, number: Int, time: Int) {
-  require -last_number <= number <= last_number, home.rules.has(rule)
-  require rule.start is :clock(_), rule.end is :clock(_)
-  require rule.period(home.standard_date(number)).end
-    >= rule.period(home.standard_date(number)).start + 600
-  require rule.spans(home.date(number), time)
-  require home.is_lit_outright(rule.period(home.date(number)).start - 1)
-  require home.is_lit_outright(rule.period(home.date(number)).end)
-  claim home.wants_light(time)
-
-  period = rule.period(home.date(number))
-  if not home.is_lit_outright(time) {
-    prove rule.is_cut_short(home.date(number), time)
-
-    gap_is_within(home, period.start, period.end, time, time + 1, time)
-  }
-}
-
 // ## What a mark does to the light around it
 
 // Some rule would have the light on at `time`, if none were marked.
@@ -184,6 +164,9 @@ pub proof fn no_mark_opens_a_short_gap(home: Household, start: Int, end: Int, ti
   require start <= time < end < start + 1200, home.wants_light(start - 1), home.wants_light(end)
   require every between in start..end { home.is_lit_without_marks(between) }
   claim home.wants_light(time)
+
+  light_is_outright_or_joined(home, time)
+  if not home.wants_light(time) { gap_is_within(home, start, end, time, time + 1, time) }
 }
 
 // The lamp only comes on or goes off where a period that isn't skipped starts or ends.
@@ -191,6 +174,9 @@ pub proof fn skipped_periods_never_switch(home: Household, time: Int) {
   require home.wants_change(time)
   claim home.is_lit_outright(time) == home.wants_light(time)
   claim home.is_lit_outright(time - 1) == home.wants_light(time - 1)
+
+  light_is_outright_or_joined(home, time)
+  light_is_outright_or_joined(home, time - 1)
 }
 
 // ## What a vacation makes of that
@@ -251,7 +237,7 @@ pub proof fn periods_stay_in_proportion(home: Household, start: Int, end: Int) {
 }
 
 // A lit period in which a marked rule has a part lasts ten minutes or more, on vacation too. That
-// leaves out only a rule that's keeping a clock change from opening a gap.
+// leaves out only a skipped period that's keeping the lamp on through a short gap.
 pub proof fn marked_rules_never_blink(
   home: Household,
   rule: Rule,
@@ -262,7 +248,7 @@ pub proof fn marked_rules_never_blink(
   require -eon <= start <= time < end <= eon, home.wants_change(start), home.wants_change(end)
   require every between in start..end { home.wants_light(between) }
   require home.rules.has(rule), rule.skips_short, home.is_lit_by(rule, time)
-  require not home.is_in_opened_gap(time)
+  require not home.is_in_joined_gap(time)
   claim end - start >= 600
   claim home.moved(end) - home.moved(start) >= 600
 

@@ -22,6 +22,9 @@ pub data Rule { weekdays: Weekdays, start: Mark, end: Mark, skips_short: Bool = 
 // A period is short if it lasts less than this.
 pub const long_enough = 10 * minute
 
+// Skipping periods never leaves a gap that's shorter than this in light that they would join.
+pub const shortest_gap = 20 * minute
+
 const clock_noon = 12 * hour
 
 // "Sunrise until 01:00" runs past midnight, but "sunrise until 05:00" is for early summer mornings.
@@ -167,37 +170,22 @@ pub fn periods_on(rules: [Rule], dates: [Date]) -> List<Period> {
   periods
 }
 
-// ## Periods that the clocks cut short
-
-// Each is under ten minutes and touches the clocks' jump, so together they last less than this.
-pub const cut_short_span = 2 * long_enough
-
-// Its clock times are far enough apart that it's only ever skipped when the clocks go forward.
-fn Rule.is_long_by_the_clock(self) -> Bool {
-  (:clock(start), :clock(end)) = (@start, @end) else return false
-  end == start or (end - start).floor_mod(day) >= long_enough
+// The rule would light `time`, but it's marked, and its period for the date is short.
+pub spec fn Rule.skips(self, date: Date, time: Int) -> Bool {
+  @spans(date, time) and not @lights(date, time)
 }
 
-// The rule would light `time`, but it's marked, and a clock change has made it short.
-pub spec fn Rule.is_cut_short(self, date: Date, time: Int) -> Bool {
-  @spans(date, time)
-    and not @lights(date, time)
-    and @start is :clock(start)
-    and @end is :clock(end)
-    and (if end <= start { 86_400 + end } else { end }) - start >= 600
-}
-
-// Returns the periods that `periods_on` skips only because the clocks go forward.
-pub fn cut_short_on(rules: [Rule], dates: [Date]) -> List<Period> {
+// Returns the periods that `periods_on` skips.
+pub fn skipped_on(rules: [Rule], dates: [Date]) -> List<Period> {
   claim every time: Int {
     is_lit(result, time) == any rule in rules {
-      any date in dates { rule.is_cut_short(date, time) }
+      any date in dates { rule.skips(date, time) }
     }
   }
 
   var periods = List<Period>()
   for rule in rules {
-    if not (rule.skips_short and rule.is_long_by_the_clock()) { continue }
+    if not rule.skips_short { continue }
 
     for date in dates {
       period = rule.period(date)

@@ -8,11 +8,25 @@ spec fn is_filled(periods: [Period], fillers: [Period], limit: Int, i: Int) -> B
   }
 }
 
-proof fn filled_gaps_are_listed(periods: [Period], fillers: [Period], limit: Int, time: Int) {
-  require are_separate(periods), are_separate(fillers)
-  claim is_in_filled_gap(periods, fillers, limit, time) == any i in 1..periods.size {
+// `time` is in such a gap, between two of the first `count` periods.
+spec fn is_filled_before(
+  periods: [Period],
+  fillers: [Period],
+  limit: Int,
+  count: Int,
+  time: Int,
+) -> Bool {
+  require count <= periods.size
+
+  any i in 1..count {
     periods[i - 1].end <= time < periods[i].start and is_filled(periods, fillers, limit, i)
   }
+}
+
+proof fn filled_gaps_are_listed(periods: [Period], fillers: [Period], limit: Int, time: Int) {
+  require are_separate(periods), are_separate(fillers)
+  claim is_in_filled_gap(periods, fillers, limit, time)
+    == is_filled_before(periods, fillers, limit, periods.size, time)
 
   prove every i in 1..periods.size { is_gap(periods, periods[i - 1].end, periods[i].start) }
   prove every start in time - limit..=time {

@@ -15,9 +15,9 @@ spec fn Household.is_marked_by_dates(self, first: Int, next: Int, time: Int) -> 
   }
 }
 
-spec fn Household.is_cut_short_by_dates(self, first: Int, next: Int, time: Int) -> Bool {
+spec fn Household.is_skipped_by_dates(self, first: Int, next: Int, time: Int) -> Bool {
   any number in -last_number..=last_number {
-    first <= number < next and any rule in @rules { rule.is_cut_short(@date(number), time) }
+    first <= number < next and any rule in @rules { rule.skips(@date(number), time) }
   }
 }
 
@@ -27,7 +27,7 @@ spec fn Household.has_dates(self, lighting: Lighting, first: Int, next: Int) -> 
   are_separate(lighting.lit)
     and periods.are_in_range(lighting.lit)
     and are_separate(lighting.marked)
-    and are_separate(lighting.cut_short)
+    and are_separate(lighting.skipped)
     and (every time: Int {
       is_lit(lighting.lit, time) == @is_lit_by_dates(from, to, time)
     })
@@ -35,7 +35,7 @@ spec fn Household.has_dates(self, lighting: Lighting, first: Int, next: Int) -> 
       is_lit(lighting.marked, time) == @is_marked_by_dates(from, to, time)
     })
     and every time: Int {
-      is_lit(lighting.cut_short, time) == @is_cut_short_by_dates(from, to, time)
+      is_lit(lighting.skipped, time) == @is_skipped_by_dates(from, to, time)
     }
 }
 
@@ -83,7 +83,7 @@ proof fn no_other_date_matters(
   require every time: Int {
     is_lit(lit, time)
       == (is_lit(lighting.lit, time)
-        or periods.is_in_filled_gap(lighting.lit, lighting.cut_short, 1200, time))
+        or periods.is_in_filled_gap(lighting.lit, lighting.skipped, 1200, time))
   }
 
   claim home.is_described_by(now, end, lit)
@@ -92,7 +92,7 @@ proof fn no_other_date_matters(
   spec first = now - home.reach() - 1
   spec last = end + home.reach()
   prove every time in first..=last { is_lit(lighting.lit, time) == home.is_lit_outright(time) }
-  prove every time in first..=last { is_lit(lighting.cut_short, time) == home.is_cut_short(time) }
+  prove every time in first..=last { is_lit(lighting.skipped, time) == home.is_skipped(time) }
   prove every time in first + 1200..=last - 1200 {
     is_lit(lit, time) == home.wants_light(time)
   } by {
@@ -103,11 +103,11 @@ proof fn no_other_date_matters(
 proof fn same_gaps(home: Household, lighting: Lighting, time: Int) {
   require every near in time - 1200..=time + 1200 {
     is_lit(lighting.lit, near) == home.is_lit_outright(near)
-      and is_lit(lighting.cut_short, near) == home.is_cut_short(near)
+      and is_lit(lighting.skipped, near) == home.is_skipped(near)
   }
 
-  claim periods.is_in_filled_gap(lighting.lit, lighting.cut_short, 1200, time)
-    == home.is_in_opened_gap(time)
+  claim periods.is_in_filled_gap(lighting.lit, lighting.skipped, 1200, time)
+    == home.is_in_joined_gap(time)
 }
 
 proof fn edges_are_ends(periods: [Period], time: Int) {
@@ -342,16 +342,28 @@ proof fn unlit_until_sunset(home: Household, rule: Rule, number: Int, time: Int)
 
 // Widens the dark times from `start` up to `end`, until there's light on both sides.
 proof fn gap_is_within(home: Household, first: Int, last: Int, start: Int, end: Int, time: Int) {
-  require first <= start <= time < end <= last < first + 600
-  require home.is_lit_outright(first - 1), home.is_lit_outright(last)
-  require every between in first..last { home.is_cut_short(between) }
-  require every between in start..end { not home.is_lit_outright(between) }
+  require first <= start <= time < end <= last < first + 1200
+  require home.wants_light(first - 1), home.wants_light(last)
+  require every between in first..last { home.is_lit_without_marks(between) }
+  require every between in start..end { not home.wants_light(between) }
   decreases (start - first) + (last - end)
-  claim home.is_in_opened_gap(time)
+  claim home.is_in_joined_gap(time)
 
-  if not home.is_lit_outright(start - 1) {
+  if not home.wants_light(start - 1) {
     gap_is_within(home, first, last, start - 1, end, time)
-  } else if not home.is_lit_outright(end) {
+  } else if not home.wants_light(end) {
     gap_is_within(home, first, last, start, end + 1, time)
+  } else {
+    skipped_periods_never_switch(home, start)
+    skipped_periods_never_switch(home, end)
+    prove every between in start..end {
+      not home.is_lit_outright(between) and home.is_skipped(between)
+    } by {
+      light_is_outright_or_joined(home, between)
+    }
   }
+}
+
+proof fn light_is_outright_or_joined(home: Household, time: Int) {
+  claim home.wants_light(time) == (home.is_lit_outright(time) or home.is_in_joined_gap(time))
 }
