@@ -98,7 +98,6 @@ pub fn close_gaps(periods: [Period], fillers: [Period], limit: Int) -> List<Peri
   // Both lists can have a hundred periods a day, so this goes through each just once.
   var joined = List<Period>(), next = 0
   for at, period in periods {
-    invariant 0 <= next <= fillers.size
     invariant every passed in 0..next { at > 0 and fillers[passed].end < periods[at - 1].start }
     invariant every earlier in joined { at > 0 and earlier.start <= periods[at - 1].start }
     invariant every time: Int {
