@@ -138,7 +138,7 @@ In London, "06:30 until sunrise" lights for five seconds on 12 September 2027, a
 - **Clocks that follow no such yearly rule, like Morocco's, aren't covered.** There, and in version 1, one offset holds for a whole reply. After the clocks change, a switch's clock times are out until it asks again with its new offset.
 - **A server's clock that's wrong, but in 2025 or later, isn't noticed.** Switches get status 0, and follow a schedule for the wrong time.
 - **Nothing is signed or encrypted.** Someone on the path can read a home's location, see that it's in vacation mode, and forge a reply.
-- **Floods are for the network to prevent.** There's no quota, so a sender that's faster than the server crowds out the rest until it stops. That takes about 250 of the slowest requests a second. Switches keep their last schedule meanwhile.
+- **Floods are for the network to prevent.** There's no quota, so a sender that's faster than the server crowds out the rest until it stops. That takes about 160 of the slowest requests a second. Switches keep their last schedule meanwhile.
 
 ## What's proved, and what's tested
 These are proved, from a request's bytes to its reply's, for any time within 18,000 years of 1970. The proofs take the formulas for the sun's position, solar noon and solar midnight as given. They also trust the server's clock, and show that a reply is handed to the network, not that it arrives.
@@ -192,11 +192,13 @@ These are proved, from a request's bytes to its reply's, for any time within 18,
 ## The code
 In src/, main has the socket and wire the bytes. planner joins the rest, in this order: sun, clocks (daylight saving, on gregorian's dates), calendar, rules, periods (merging), vacation and schedule. Two files only define what's claimed: protocol has the tables of bytes, and promises has what a household's light should do, with its lemmas in src/proofs/. test/run.stet tries the built server, and test/readme_switch.py the Python above.
 
-The server uses one core and about 4 MB. A request's work grows with the days that its schedule covers. These are replies a second, measured over the loopback address with about eight requests waiting:
+The server uses one core and 2 to 7 MB. A request's work grows with the days that its schedule covers. These are replies a second, measured over the loopback address with about eight requests waiting. They vary by a fifth from run to run:
 
 | Request | Version 1 | Version 2, with daylight saving |
 |-|-|-|
 | One daily rule in 64 bytes, which covers four days | about 6,000 | about 6,000 |
 | One daily rule in 1,200 bytes, which covers 146 days | about 450 | about 450 |
-| The slowest found: as many rules as fit, in no order, which keep the light on for all 180 days | about 350 | about 350 |
-| The same, with every rule marked | | about 250 |
+| As many overlapping sun rules as fit, in no order, which keep the light on for all 180 days | about 280 | about 280 |
+| The same, with every rule marked | | about 220 |
+| 165 marked rules of ten minutes, in no order, that start 11 minutes apart, and an unmarked one for all day | | about 190 |
+| The slowest found: 83 marked rules, joined by 83 that are skipped, which keep the light on for all 180 days | | about 160 |

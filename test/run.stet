@@ -23,15 +23,18 @@ fn header(id: u32, version: u8) -> List<u8> {
   bytes
 }
 
+// Adds a rule between two clock times, in minutes after midnight.
+fn add_rule(edit bytes: List<u8>, weekdays: u8, start: Int, end: Int) {
+  bytes.extend([weekdays, 0])
+  bytes.put_be16(u16(start))
+  bytes.push(0)
+  bytes.put_be16(u16(end))
+}
+
 // Each rule lights its own four minutes of every day, so there are far more changes than fit.
 fn largest_request(id: u32, version: u8) -> List<u8> {
   var bytes = header(id, version)
-  for rule in 0..Int(bytes[9]) {
-    bytes.extend([0x7f, 0])
-    bytes.put_be16(u16(8 * rule))
-    bytes.push(0)
-    bytes.put_be16(u16(8 * rule + 4))
-  }
+  for rule in 0..Int(bytes[9]) { add_rule(edit bytes, 0x7f, 8 * rule, 8 * rule + 4) }
 
   bytes.grow_to(1200, 0)
   bytes
@@ -39,13 +42,40 @@ fn largest_request(id: u32, version: u8) -> List<u8> {
 
 // These are overlapping rules for nights and days, in no order. They keep the light on, so all of
 // them are sorted and merged for each of 180 days.
-fn slowest_request(id: u32, version: u8) -> List<u8> {
+fn overlapping_request(id: u32, version: u8) -> List<u8> {
   var bytes = header(id, version)
   for rule in 0..Int(bytes[9]) {
     bytes.extend([0x7f, u8(2 - rule % 2)])
     bytes.put_be16(u16.wrap(37 * rule * rule % 1441 - 720))
     bytes.push(u8(1 + rule % 2))
     bytes.put_be16(720)
+  }
+
+  bytes.grow_to(1200, 0)
+  bytes
+}
+
+// An unmarked rule keeps the light on, over 130 marked periods a day that never merge.
+fn crowded_request(id: u32) -> List<u8> {
+  var bytes = header(id, 2)
+  for rule in 0..165 {
+    start = 11 * (37 * rule % 130)
+    add_rule(edit bytes, 0xff, start, start + 10)
+  }
+
+  add_rule(edit bytes, 0x7f, 0, 0)
+  bytes.grow_to(1200, 0)
+  bytes
+}
+
+// The slowest found. 83 skipped periods a day join 83 that aren't skipped, and keep the light on.
+fn joined_request(id: u32) -> List<u8> {
+  var bytes = header(id, 2)
+  for pair in 0..83 {
+    turn = 37 * pair % 83
+    (start, end) = (1440 * turn / 83, 1440 * (turn + 1) / 83)
+    add_rule(edit bytes, 0xff, start, end - 4)
+    add_rule(edit bytes, 0xff, end - 4, end % 1440)
   }
 
   bytes.grow_to(1200, 0)
@@ -100,9 +130,11 @@ fn play_switch(port: net.Port, number: Int, version: u8) {
     check_reply(ask(socket, largest_request(id, version)), id, version)
   }
 
-  check_steady(ask(socket, slowest_request(u32(number), version)), state: 1)
+  check_steady(ask(socket, overlapping_request(u32(number), version)), state: 1)
   if version == 2 {
-    check_steady(ask(socket, with_marks(slowest_request(u32(number), version))), state: 1)
+    check_steady(ask(socket, with_marks(overlapping_request(u32(number), version))), state: 1)
+    check_steady(ask(socket, crowded_request(u32(number))), state: 1)
+    check_steady(ask(socket, joined_request(u32(number))), state: 1)
 
     // Four minutes are always skipped. These clocks never change, so no autumn night stretches one.
     var short = with_marks(largest_request(u32(number), version))
