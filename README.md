@@ -131,7 +131,9 @@ In London, "06:30 until sunrise" lights for five seconds on 12 September 2027, a
 - **A vacation** never changes what's skipped, and varies a joined period as one. If it would cut a lit period below ten minutes, and a marked rule that isn't skipped lights any of that period, then the period keeps its times from home.
 
 ## Limits
-- **A rule's wording decides the day on which it ends,** and never where the sun is that day. Near the divide at noon, that can surprise: in Tokyo "sunset until 11:45" never lights, and in Nome at midwinter "12:00 until sunrise" never goes off.
+- **A rule's wording decides the day on which it ends,** and never where the sun is that day. Near the divide at noon, that can surprise: in Tokyo "sunset until 11:45" never lights, and in Nome at midwinter "12:00 until sunrise" never goes off. So can the divide at 03:00: "sunrise until 03:00" never lights in London.
+- **Rules that nearly meet leave their short gap,** marked or not. With "07:00 until 17:00" and "sunset until 23:00", London's lamp is off for 25 seconds on 7 February 2027.
+- **When the clocks go back, a period between clock times that spans the change is longer by the saving,** so a short marked rule can light. In London, a marked "01:55 until 02:00" lights for 65 minutes that night.
 - **Skipped periods in a row can leave a gap of twenty minutes or more,** and a clock change can bring them to that. Take marked rules from 00:40 until 00:49, 00:49 until 00:55 and 00:55 until 01:30, with light before and after. London's lamp stays on, except on the night when the clocks go forward, and all three are skipped.
 - **The polar stand-ins count as a sunrise and a sunset.** So "sunset until 02:00" lights two hours of Vardø's midnight sun.
 - **A switch needs new settings if the law changes.** The server knows no time zones, and follows the dates that it's sent.

@@ -494,8 +494,9 @@ test "a skipped rule joins marked rules too, but not another that's skipped" {
   ])[..2] == [21_900, 39_600]
 }
 
-test "marked rules that nearly meet leave their short gap" {
-  home = in_london([marked(daily(clock(7), clock(17))), marked(daily(:sunset(0), clock(23)))])
+test "rules that nearly meet leave their short gap, marked or not" {
+  plain: List<Rule> = [daily(clock(7), clock(17)), daily(:sunset(0), clock(23))]
+  home = in_london(each(plain, plain.map(marked)))
   reply = reply_to(home, 1_802_001_600)
   expect reply[28] == 1 and times_in(reply)[..2] == [18_000, 18_025]
 }

@@ -217,6 +217,12 @@ test "a London light goes off at 23:00 by its clocks on every night of a year" {
   }
 }
 
+test "sunrise until 03:00 never lights in London" {
+  home = in_london([daily(:sunrise(0), clock(3))])
+  expect home.times_from(each("2027-01-01T12:00Z", "2027-05-01T12:00Z", "2027-09-01T12:00Z"))
+    .is_empty()
+}
+
 test "a time in the skipped hour is the moment of the jump" {
   expect in_london([daily(clock(1, 15), clock(1, 45))]).times_from(spring)[..2]
     == [130_500, 132_300]
