@@ -25,7 +25,7 @@ data Datagram { sender: net.Peer, bytes: List<u8> }
 fn is_set(now: ClockTime) -> Bool { now >= 1_735_689_600 }
 
 // Returns the reply to a datagram that arrives at the Unix time `now`, or none to stay silent.
-fn answer(datagram: [u8], now: ClockTime) -> List<u8>? {
+pub fn answer(datagram: [u8], now: ClockTime) -> List<u8>? {
   claim never panics except [sun.sundial_is_far_off]
   claim terminates
 

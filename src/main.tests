@@ -2,10 +2,11 @@
 import sim
 import time
 import server/scenarios { checkpoint, move_clock, send_sigterm, udp_connect_to, write_bytes }
+import ./client { evening_request, hex, padded, request_from }
 import ./clocks { DaylightSaving }
 import ./fixtures {
-  at, clock, daily, evening_request, hex, in_london, is_about, london, marked, new_york, padded,
-  request_from, spring, sunday, sydney, sydney_saving,
+  at, clock, daily, in_london, is_about, january_noon, london, marked, new_york, spring, sunday,
+  sydney, sydney_saving,
 }
 import ./planner { Household }
 import ./rules { Mark, Rule }
@@ -72,21 +73,22 @@ test "a daily rule fills the largest reply" {
   with_server("2027-01-06T12:00:00Z", () => {
     now = at("2027-01-06T12:00Z")
     home = Household { location: london, offset: 0, rules: [daily(clock(18), clock(23))] }
-    reply = send(request_from(home, 1200))
+    reply = send(request_from(home, 1200, version: 1))
     changes = changes_in(reply)
     expect reply[28] == 0 and changes.size == 292
     expect changes[0] == Change { time: now + 21_600, is_on: true }
     expect changes[291] == Change { time: now + 12_567_600, is_on: false }
     expect reply.be32(24) == 12_636_000 and reply.be32(20) == 86_400
 
-    small = send(request_from(home))
+    small = send(request_from(home, version: 1))
     expect changes_in(small) == changes[..8] and small.be32(24) == 367_200
   })
 }
 
 test "a reply with room covers 180 days, and leaves out a change at the second that it ends" {
   mondays = Rule { weekdays: 0x01, start: clock(12), end: clock(13) }
-  request = request_from(Household { location: london, offset: 0, rules: [mondays] }, 1200)
+  request =
+    request_from(Household { location: london, offset: 0, rules: [mondays] }, 1200, version: 1)
   (delay, count, last, is_on) = each((0, 50, 14_950_800, false), (1, 51, 15_551_999, true))
   now = at("2027-01-06T12:00Z") + delay
   reply = answer(request, now) else panic("no reply")
@@ -95,7 +97,8 @@ test "a reply with room covers 180 days, and leaves out a change at the second t
 }
 
 test "with no rules, the light is off for 180 days" {
-  request = request_from(Household { location: london, offset: 0, rules: [] }, each(64, 1200))
+  request =
+    request_from(Household { location: london, offset: 0, rules: [] }, each(64, 1200), version: 1)
   reply = answer(request, at("2027-01-06T12:00Z")) else panic("no reply")
   expect reply[28] == 0 and changes_in(reply).is_empty() and reply.be32(24) == 15_552_000
 }
@@ -165,7 +168,7 @@ test "a rule that mixes the sun with a distant clock is refused" {
     Household { location: sydney, offset: 0, rules: [daily(:sunrise(0), clock(22))] },
   )
   with_server("2027-01-06T12:00:00Z", () => {
-    expect send(request_from(home)) == hex("44534b52 0000002a 01 07")
+    expect send(request_from(home, version: 1)) == hex("44534b52 0000002a 01 07")
   })
 }
 
@@ -188,8 +191,9 @@ test "a clock is distant beyond exactly 240 minutes, the shorter way around the 
     (64_501_100, -165_406_400, -480, 0),  // Nome in summer
   )
   location = Location { latitude, longitude }
-  expect status_of(request_from(Household { location, offset: minutes * minute, rules: [evening] }))
-    == status
+  expect status_of(
+    request_from(Household { location, offset: minutes * minute, rules: [evening] }, version: 1)
+  ) == status
 }
 
 test "a distant clock is refused only for a rule that has a weekday, the clock and the sun" {
@@ -198,12 +202,14 @@ test "a distant clock is refused only for a rule that has a weekday, the clock a
   rule = Rule { weekdays: each(0, 0x40, 0x7f), start: marks[start], end: marks[end] }
   home = Household { location: sydney, offset: 0, rules: [daily(clock(8), clock(12)), rule] }
   is_refused = rule.weekdays != 0 and [(0, 1), (0, 2), (1, 0), (2, 0)].has((start, end))
-  expect status_of(request_from(home)) == if is_refused { 7 } else { 0 }
+  expect status_of(request_from(home, version: 1)) == if is_refused { 7 } else { 0 }
 }
 
 test "any other fault is named before a distant clock" {
-  var request =
-    request_from(Household { location: new_york, offset: 300 * minute, rules: [evening, evening] })
+  var request = request_from(
+    Household { location: new_york, offset: 300 * minute, rules: [evening, evening] },
+    version: 1,
+  )
   (position, byte, status): (Size, u8, u8) = each(
     (8, 3, 1),
     (9, 6, 3),
@@ -385,8 +391,6 @@ test "a marked morning of 600 seconds lights, and one of 599 doesn't" {
   expect reply[28] == 0 and times_in(reply)[..2] == [on, off]
 }
 
-const january_noon = 1_799_236_800  // It's a Wednesday.
-
 // The changes for these rules in London, where the light has to be off at noon.
 fn january_times(take rules: List<Rule>) -> List<Int> {
   reply = reply_to(in_london(rules), january_noon)
@@ -515,7 +519,7 @@ test "the mark isn't a weekday, so alone it can't get a distant clock refused" {
 
 test "version 1 refuses a mark" {
   home = Household { location: london, offset: 0, rules: [marked(six_to_eleven)] }
-  expect reply_to(home, january_noon) == hex("44534b52 0000002a 01 06")
+  expect answer(request_from(home, version: 1), january_noon) == hex("44534b52 0000002a 01 06")
 }
 
 test "a datagram that isn't a request gets no reply" {
@@ -529,7 +533,8 @@ test "a datagram that isn't a request gets no reply" {
 
 test "a server whose clock is before 2025 is silent, and answers as soon as it gets there" {
   request = request_from(in_london([six_to_eleven]))
-  version_1 = request_from(Household { ..in_london([six_to_eleven]), daylight_saving: none })
+  version_1 =
+    request_from(Household { ..in_london([six_to_eleven]), daylight_saving: none }, version: 1)
   version_9 = padded(hex("44534b51 0000002a 09"))
   unset = Moment.from_seconds(each(-1, 0, 946_684_800, 1_735_689_599))
   with_server("2027-01-06T12:00:00Z", () => {
@@ -576,4 +581,17 @@ test "serving outlasts a network error, and fails if the socket closes" {
   Udp.receive.answer_next(:closed)
   expect serve(socket) fails SocketFailed {}
   expect Udp.receive.calls.size == 2
+}
+
+test "a missing or bad address exits with 2" {
+  arguments = each("", "--listen x")
+  scenarios.run(main, autostart: false, () => {
+    expect scenarios.run_command(arguments).exit_code == 2
+  })
+}
+
+test "a port that's in use exits with 1" {
+  with_server("2027-01-06T12:00:00Z", () => {
+    expect scenarios.run_command("--listen 127.0.0.1:8090").exit_code == 1
+  })
 }

@@ -1,5 +1,10 @@
+import ./client { ask }
 import ./clocks { ClockOffset }
-import ./fixtures { at, clock, daily, is_about, london, marked, reykjavik, sydney, tromso }
+import ./fixtures {
+  at, clock, daily, europe_saving, is_about, london, marked, new_york_saving, reykjavik, sydney,
+  tromso,
+}
+import ./planner { Household }
 import ./sun { Location }
 import ./units { minute }
 
@@ -110,4 +115,49 @@ test "a marked rule that ends on the next date is measured across midnight" {
   whole: List<Period> = [Period { start, end: start + length }]
   expect periods_on([rule], [date]) == whole
   expect periods_on([marked(rule)], [date]) == if length >= 600 { whole } else { [] }
+}
+
+test "a shift applies to the midnight sun's stand-in, so Tromsø gets half an hour a night" {
+  home = Household {
+    location: tromso,
+    offset: hour,
+    daylight_saving: europe_saving,
+    rules: [daily(:sunset(-30 * minute), :sunrise(0))],
+  }
+
+  expect ask(home, at("2027-06-21T12:00Z")).times(from: :off)[..4]
+    == [36_963, 38_763, 123_376, 125_176]
+}
+
+test "sunset until 02:00 lights two hours of Vardø's midnight sun" {
+  home = Household {
+    location: Location { latitude: 70_370_600, longitude: 31_110_700 },
+    offset: hour,
+    daylight_saving: europe_saving,
+    rules: [daily(:sunset(0), clock(2))],
+  }
+
+  expect ask(home, at("2027-06-21T12:00Z")).times(from: :off)[..2] == [35_846, 43_200]
+}
+
+test "from sunset in Tokyo, 11:41 is the next morning, but 11:42 is past mean noon and never lights" {
+  tokyo = Household {
+    location: Location { latitude: 35_676_200, longitude: 139_650_300 },
+    offset: 9 * hour,
+    rules: [daily(:sunset(0), clock(11, 41))],
+  }
+
+  expect ask(tokyo).times(from: :on)[..2] == [52_860, 70_999]
+  expect ask(Household { ..tokyo, rules: [daily(:sunset(0), clock(11, each(42, 45)))] }).stays(:off)
+}
+
+test "12:00 until sunrise stays on for eleven days of Nome's midwinter" {
+  home = Household {
+    location: Location { latitude: 64_501_100, longitude: -165_406_400 },
+    offset: -9 * hour,
+    daylight_saving: new_york_saving,
+    rules: [daily(clock(12), :sunrise(0))],
+  }
+
+  expect ask(home, at("2027-12-21T12:00Z")).times(from: :on)[..2] == [982_745, 982_800]
 }

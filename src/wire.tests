@@ -1,6 +1,5 @@
-import ./fixtures {
-  clock, daily, evening_request, hex, in_london, london, marked, padded, request_from, sydney,
-}
+import ./client { ask, evening_request, hex, padded, patched, reply_to, request_from, status_of }
+import ./fixtures { clock, daily, in_london, london, marked, sydney }
 import ./units { hour }
 
 // The evening request, with some of its bytes replaced. Its rule has no weekdays, so that any
@@ -127,4 +126,34 @@ test "version 2 reads the top bit of a rule's weekdays as its mark, and not as a
   request[36] = byte
   expect decode_request(request).rules
     == [Rule { weekdays, start: clock(18), end: clock(23), skips_short }]
+}
+
+test "a request with many faults is told of each in turn, as they're mended" {
+  valid = request_from(in_london([daily(clock(18), clock(23))]))
+  var request = copy valid
+  for (position, fault) in [(8, "03"), (10, "7f"), (12, "7f"), (27, "06"), (37, "03"), (63, "01")] {
+    request = patched(request, position, fault)
+  }
+
+  expect status_of(reply_to(request[..63])) == 1
+  request[8] = valid[8]
+  expect status_of(reply_to(request[..63])) == 2
+  expect status_of(reply_to(request)) == 4
+  for (position, status) in [(10, 5), (12, 8), (27, 6), (37, 3), (63, 0)] {
+    request[position] = valid[position]
+    expect status_of(reply_to(request)) == status
+  }
+}
+
+test "version 1 has room for 167 rules in 1,200 bytes" {
+  home = Household {
+    location: london,
+    offset: 0,
+    rules: List.filled(167, daily(clock(18), clock(23))),
+  }
+
+  reply = ask(home, size: 1200, version: 1)
+  expect reply.changes.size == 292 and reply.changes[0].is_on and reply.covered == 12_636_000
+  expect reply.times(from: :off)[0] == 21_600
+  expect status_of(reply_to(patched(request_from(home, 1200, version: 1), 9, "a8"))) == 3
 }
