@@ -50,9 +50,9 @@ pub fn request_from(home: Household, size: Size = 64, version: u8 = 2) -> List<u
   }
 
   for rule in home.rules {
-    bytes.push(rule.weekdays + if rule.skips_short { 0x80 } else { 0 })
-    for mark in [rule.start, rule.end] {
-      (kind, seconds): (u8, Int) = match mark {
+    bytes.push(rule.weekdays + if rule.is_marked { 0x80 } else { 0 })
+    for boundary in [rule.start, rule.end] {
+      (kind, seconds): (u8, Int) = match boundary {
         :clock(time) => (0, time)
         :sunrise(shift) => (1, shift)
         :sunset(shift) => (2, shift)

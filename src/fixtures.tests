@@ -3,7 +3,7 @@ import time
 import ./clocks { ClockChange, DaylightSaving }
 import ./gregorian { Month, Week }
 import ./planner { Household }
-import ./rules { Mark, Rule }
+import ./rules { Boundary, Rule }
 import ./sun { Location }
 import ./units { hour, minute }
 
@@ -49,11 +49,11 @@ pub fn at(text: Str) -> Int {
 // Almanacs give the sun's times to the minute.
 pub fn is_about(time: Int, expected: Str) -> Bool { (time - at(expected)).abs() <= 60 }
 
-pub fn clock(hours: Int, minutes: Int = 0) -> Mark { :clock(hours * hour + minutes * minute) }
+pub fn clock(hours: Int, minutes: Int = 0) -> Boundary { :clock(hours * hour + minutes * minute) }
 
-pub fn daily(start: Mark, end: Mark) -> Rule { Rule { weekdays: 0b111_1111, start, end } }
+pub fn daily(start: Boundary, end: Boundary) -> Rule { Rule { weekdays: 0b111_1111, start, end } }
 
-pub fn marked(rule: Rule) -> Rule { Rule { ..rule, skips_short: true } }
+pub fn marked(rule: Rule) -> Rule { Rule { ..rule, is_marked: true } }
 
 pub fn in_london(take rules: List<Rule>) -> Household {
   Household { location: london, offset: 0, daylight_saving: uk_saving, rules }

@@ -9,7 +9,7 @@ import ./fixtures {
   sydney, sydney_saving,
 }
 import ./planner { Household }
-import ./rules { Mark, Rule }
+import ./rules { Boundary, Rule }
 import ./schedule { Change }
 import ./sun { Location }
 import ./units { hour, minute }
@@ -197,9 +197,9 @@ test "a clock is distant beyond exactly 240 minutes, the shorter way around the 
 }
 
 test "a distant clock is refused only for a rule that has a weekday, the clock and the sun" {
-  marks: List<Mark> = [clock(8), :sunrise(0), :sunset(0)]
+  boundaries: List<Boundary> = [clock(8), :sunrise(0), :sunset(0)]
   (start, end) = (each(0..3), each(0..3))
-  rule = Rule { weekdays: each(0, 0x40, 0x7f), start: marks[start], end: marks[end] }
+  rule = Rule { weekdays: each(0, 0x40, 0x7f), start: boundaries[start], end: boundaries[end] }
   home = Household { location: sydney, offset: 0, rules: [daily(clock(8), clock(12)), rule] }
   is_refused = rule.weekdays != 0 and [(0, 1), (0, 2), (1, 0), (2, 0)].has((start, end))
   expect status_of(request_from(home, version: 1)) == if is_refused { 7 } else { 0 }
@@ -216,7 +216,7 @@ test "any other fault is named before a distant clock" {
     (63, 1, 3),
     (10, 0x7f, 4),
     (12, 0x7f, 5),
-    (33, 3, 6),  // The second rule starts at a mark of kind 3.
+    (33, 3, 6),  // The second rule starts at a boundary of kind 3.
   )
   request[position] = byte
   expect status_of(request) == status

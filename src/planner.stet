@@ -4,7 +4,7 @@ part promises, proofs/planner
 import ./calendar { Date, date_numbered, last_number, number_at }
 import ./clocks { ClockOffset, DaylightSaving }
 import ./periods { Period, are_separate, is_edge, is_lit }
-import ./rules { Mark, Rule }
+import ./rules { Boundary, Rule }
 import ./schedule { Change, Schedule, horizon, state_at }
 import ./sun { Location }
 import ./units { ClockTime, day, eon, hour }
@@ -36,7 +36,7 @@ fn Household.add_dates(self, edit lighting: Lighting, first: Int, last: Int) {
 
   dates = calendar.dates(@location, @offset, @daylight_saving, first, last)
   lit = rules.periods_on(@rules, dates)
-  marked = rules.periods_on(@rules.filter(rule => rule.skips_short), dates)
+  marked = rules.periods_on(@rules.filter(rule => rule.is_marked), dates)
   skipped = rules.skipped_on(@rules, dates)
 
   spec from = number_at(@offset, first)

@@ -72,10 +72,10 @@ fn Household.all_periods_around(self, now: ClockTime) -> List<Period> {
   dates = calendar.dates(@location, @offset, @daylight_saving, now - 10 * day, now + 190 * day)
   var kept = List<Period>(), with_mark = List<Period>(), skipped = List<Period>()
   for rule in @rules {
-    for period in rules.periods_on([Rule { ..rule, skips_short: false }], dates) {
-      if not rule.skips_short or period.length() >= 600 {
+    for period in rules.periods_on([Rule { ..rule, is_marked: false }], dates) {
+      if not rule.is_marked or period.length() >= 600 {
         kept.push(period)
-        if rule.skips_short { with_mark.push(period) }
+        if rule.is_marked { with_mark.push(period) }
       } else {
         skipped.push(period)
       }
@@ -338,7 +338,7 @@ fn rules_around_the_jump() -> List<Rule> {
   while start < minutes.size - 1 {
     end = min(start + 1 + Sim.below(5), minutes.size - 1)
     rule = daily(clock(0, minutes[start]), clock(0, minutes[end]))
-    listed.push(Rule { ..rule, skips_short: Sim.below(3) > 0 })
+    listed.push(Rule { ..rule, is_marked: Sim.below(3) > 0 })
     start = end + [0, 0, 0, 0, -1, 1][Sim.below(6)]
     if listed.size == 8 { break }
   }
@@ -365,18 +365,18 @@ fn rules_around_the_sun(now: ClockTime) -> List<Rule> {
   sun = if is_morning { date.sunrise } else { date.sunset }
   reading = sun - date.clock_time(12 * hour) + 12 * hour
 
-  var marks = List<Mark>(), shift = -Sim.below(30) * minute
+  var boundaries = List<Boundary>(), shift = -Sim.below(30) * minute
   for _ in 0..3 + Sim.below(6) {
-    by_sun: Mark = if is_morning { :sunrise(shift) } else { :sunset(shift) }
-    marks.push(if Sim.below(2) == 0 { by_sun } else { clock(0, (reading + shift) / minute) })
+    by_sun: Boundary = if is_morning { :sunrise(shift) } else { :sunset(shift) }
+    boundaries.push(if Sim.below(2) == 0 { by_sun } else { clock(0, (reading + shift) / minute) })
     shift += (1 + Sim.below(12)) * minute
   }
 
   // Now and then one is left out, or overlaps the next.
   var listed = List<Rule>()
-  for i in 1..marks.size {
-    rule = daily(marks[i - 1], marks[min(i + Sim.below(6) / 5, marks.size - 1)])
-    if Sim.below(6) < 5 { listed.push(Rule { ..rule, skips_short: Sim.below(3) > 0 }) }
+  for i in 1..boundaries.size {
+    rule = daily(boundaries[i - 1], boundaries[min(i + Sim.below(6) / 5, boundaries.size - 1)])
+    if Sim.below(6) < 5 { listed.push(Rule { ..rule, is_marked: Sim.below(3) > 0 }) }
   }
 
   listed
@@ -395,7 +395,7 @@ test "a mark never opens a gap of under twenty minutes in unbroken light" (momen
   is_by_sun = Sim.below(3) > 0
   now = if is_by_sun { moment.seconds() } else { at([spring, autumn][Sim.below(2)]) }
   home = in_london(if is_by_sun { rules_around_the_sun(now) } else { rules_around_the_jump() })
-  plain = Household { ..home, rules: home.rules.map(rule => Rule { ..rule, skips_short: false }) }
+  plain = Household { ..home, rules: home.rules.map(rule => Rule { ..rule, is_marked: false }) }
   without_marks = plain.plan(now, room: 10_000)
   changes = home.plan(now, room: 100).changes
   for i in 1..changes.size {

@@ -83,10 +83,10 @@ spec fn Household.standard_date(self, number: Int) -> Date {
   date_numbered(@location, @offset, none, number)
 }
 
-// A mark that would be at `standard` with no daylight saving is at `time`. A clock time is when the
-// household's clocks first show what a standard clock would, and the sun's times don't move.
-spec fn Household.puts(self, mark: Mark, standard: Int, time: Int) -> Bool {
-  match mark {
+// A boundary that would be at `standard` with no daylight saving is at `time`. A clock time is when
+// the household's clocks first show what a standard clock would, and the sun's times don't move.
+spec fn Household.puts(self, boundary: Boundary, standard: Int, time: Int) -> Bool {
+  match boundary {
     :clock(_) => clocks.first_shows(@offset, @daylight_saving, standard + @offset, time)
     :sunrise(_) | :sunset(_) => time == standard
   }
@@ -196,7 +196,7 @@ spec fn Household.drawn(self, time: Int) -> Int {
 // A marked rule that's long enough has the light on at `time`.
 spec fn Household.has_marked_light(self, time: Int) -> Bool {
   any number in -last_number..=last_number {
-    any rule in @rules { rule.skips_short and rule.lights(@date(number), time) }
+    any rule in @rules { rule.is_marked and rule.lights(@date(number), time) }
   }
 }
 
@@ -247,7 +247,7 @@ pub proof fn marked_rules_never_blink(
 ) {
   require -eon <= start <= time < end <= eon, home.wants_change(start), home.wants_change(end)
   require every between in start..end { home.wants_light(between) }
-  require home.rules.has(rule), rule.skips_short, home.is_lit_by(rule, time)
+  require home.rules.has(rule), rule.is_marked, home.is_lit_by(rule, time)
   require not home.is_in_joined_gap(time)
   claim end - start >= 600
   claim home.moved(end) - home.moved(start) >= 600
@@ -258,8 +258,8 @@ pub proof fn marked_rules_never_blink(
 }
 
 // With no marked rule, every period lights however short it is, and every change goes to its draw.
-pub proof fn no_mark_changes_nothing(home: Household, time: Int) {
-  require -eon <= time <= eon, every rule in home.rules { not rule.skips_short }
+pub proof fn unmarked_rules_are_never_skipped_or_held(home: Household, time: Int) {
+  require -eon <= time <= eon, every rule in home.rules { not rule.is_marked }
   claim home.moved(time) == home.drawn(time)
   claim home.wants_light(time) == any rule in home.rules {
     any number in -last_number..=last_number { rule.spans(home.date(number), time) }

@@ -2,7 +2,7 @@
 // helper with wire.stet, so that one slip can't change both.
 import ./clocks { ClockChange, DaylightSaving }
 import ./planner { Household }
-import ./rules { Mark, Rule }
+import ./rules { Boundary, Rule }
 import ./schedule { Change, Schedule }
 
 // ## Numbers
@@ -137,11 +137,11 @@ spec fn is_mixed_rule(request: [u8], at: Int) -> Bool {
 pub spec fn is_rule(request: [u8], at: Int, version: Int) -> Bool {
   0 <= at <= request.size - 7
     and (request[at] <= 0x7f or version == 2)
-    and is_mark(request, at + 1)
-    and is_mark(request, at + 4)
+    and is_boundary(request, at + 1)
+    and is_boundary(request, at + 4)
 }
 
-spec fn is_mark(request: [u8], at: Int) -> Bool {
+spec fn is_boundary(request: [u8], at: Int) -> Bool {
   0 <= at <= request.size - 3 and match request[at] {
     0 => 0 <= signed(request, at + 1, 2) <= 1439
     1 | 2 => -720 <= signed(request, at + 1, 2) <= 720
@@ -188,13 +188,13 @@ pub spec fn says_clock_change(request: [u8], at: Int, change: ClockChange) -> Bo
 pub spec fn says_rule(request: [u8], at: Int, rule: Rule) -> Bool {
   0 <= at <= request.size - 7
     and rule.weekdays == request[at] % 0x80
-    and rule.skips_short == (request[at] >= 0x80)
-    and says_mark(request, at + 1, rule.start)
-    and says_mark(request, at + 4, rule.end)
+    and rule.is_marked == (request[at] >= 0x80)
+    and says_boundary(request, at + 1, rule.start)
+    and says_boundary(request, at + 4, rule.end)
 }
 
-spec fn says_mark(request: [u8], at: Int, mark: Mark) -> Bool {
-  0 <= at <= request.size - 3 and match mark {
+spec fn says_boundary(request: [u8], at: Int, boundary: Boundary) -> Bool {
+  0 <= at <= request.size - 3 and match boundary {
     :clock(time) => request[at] == 0 and time == 60 * signed(request, at + 1, 2)
     :sunrise(shift) => request[at] == 1 and shift == 60 * signed(request, at + 1, 2)
     :sunset(shift) => request[at] == 2 and shift == 60 * signed(request, at + 1, 2)

@@ -11,13 +11,13 @@ pub type TimeOfDay = Int where 0 <= it < day
 pub type Shift = Int where -12 * hour <= it <= 12 * hour
 
 // Where a rule starts or ends.
-pub type Mark = clock(TimeOfDay) | sunrise(Shift) | sunset(Shift)
+pub type Boundary = clock(TimeOfDay) | sunrise(Shift) | sunset(Shift)
 
 // One bit for each weekday on which a rule starts, from Monday in the lowest.
 pub type Weekdays = u8 where it < 128
 
-// A household marks a rule with `skips_short` if it would rather have no light than a blink.
-pub data Rule { weekdays: Weekdays, start: Mark, end: Mark, skips_short: Bool = false }
+// A household marks a rule "skip it when it's short" if it would rather have no light than a blink.
+pub data Rule { weekdays: Weekdays, start: Boundary, end: Boundary, is_marked: Bool = false }
 
 // A period is short if it lasts less than this.
 pub const long_enough = 10 * minute
@@ -103,9 +103,9 @@ pub fn Rule.period(self, date: Date) -> Period {
   Period { start, end }
 }
 
-// When a mark falls on a date.
-spec fn time_of(mark: Mark, date: Date) -> Int {
-  match mark {
+// When a boundary falls on a date.
+spec fn time_of(boundary: Boundary, date: Date) -> Int {
+  match boundary {
     :clock(time) => date.clock_time(time)
     :sunrise(shift) => date.sunrise + shift
     :sunset(shift) => date.sunset + shift
@@ -142,7 +142,7 @@ pub spec fn Rule.spans(self, date: Date, time: Int) -> Bool {
 }
 
 pub spec fn Rule.lights(self, date: Date, time: Int) -> Bool {
-  @spans(date, time) and (not @skips_short or @period(date).end - @period(date).start >= 600)
+  @spans(date, time) and (not @is_marked or @period(date).end - @period(date).start >= 600)
 }
 
 // Returns the period of each rule on each of its dates, unless it's skipped. They may overlap or be
@@ -163,7 +163,7 @@ pub fn periods_on(rules: [Rule], dates: [Date]) -> List<Period> {
       if not rule.starts_on(date.weekday) { continue }
 
       period = rule.period(date)
-      if not (rule.skips_short and period.length() < long_enough) { periods.push(period) }
+      if not (rule.is_marked and period.length() < long_enough) { periods.push(period) }
     }
   }
 
@@ -185,7 +185,7 @@ pub fn skipped_on(rules: [Rule], dates: [Date]) -> List<Period> {
 
   var periods = List<Period>()
   for rule in rules {
-    if not rule.skips_short { continue }
+    if not rule.is_marked { continue }
 
     for date in dates {
       period = rule.period(date)

@@ -50,7 +50,7 @@ test "a start before midnight belongs to its sunrise's date, for its weekday and
 }
 
 test "a rule's wording says which day it ends on" {
-  (start, end, expected): (Mark, Mark, Str) = each(
+  (start, end, expected): (Boundary, Boundary, Str) = each(
     (clock(18), clock(18, 1), "2027-12-21T18:01Z"),
     (clock(18), clock(18), "2027-12-22T18:00Z"),
     (clock(22), clock(6), "2027-12-22T06:00Z"),
@@ -86,8 +86,8 @@ test "a rule's weekdays are the days that it starts on" {
   ]
 }
 
-// A mark of each kind that falls `seconds` after the date's sunrise.
-fn marks_after_sunrise(date: Date, seconds: Int) -> List<Mark> {
+// A boundary of each kind that falls `seconds` after the date's sunrise.
+fn boundaries_after_sunrise(date: Date, seconds: Int) -> List<Boundary> {
   time = date.sunrise + seconds
   [:clock(time - date.midnight), :sunrise(seconds), :sunset(time - date.sunset)]
 }
@@ -98,7 +98,8 @@ test "a marked rule needs 600 seconds, whatever its start and end" {
 
   // From sunset, a sunrise or a morning's clock time would be the next date's.
   (start, end) = each((0, 0), (0, 1), (0, 2), (1, 0), (1, 1), (1, 2), (2, 2))
-  rule = daily(marks_after_sunrise(date, 0)[start], marks_after_sunrise(date, length)[end])
+  rule =
+    daily(boundaries_after_sunrise(date, 0)[start], boundaries_after_sunrise(date, length)[end])
   whole: List<Period> = [Period { start: date.sunrise, end: date.sunrise + length }]
   expect periods_on([rule], [date]) == whole
   expect periods_on([marked(rule)], [date]) == if length >= 600 { whole } else { [] }
@@ -109,8 +110,8 @@ test "a marked rule that ends on the next date is measured across midnight" {
   length = each(599, 600)
   start = date.midnight + day - 300
   rule = daily(
-    each<Mark>(:clock(day - 300), :sunset(start - date.sunset)),
-    each<Mark>(:clock(length - 300), :sunrise(start + length - date.next_sunrise)),
+    each<Boundary>(:clock(day - 300), :sunset(start - date.sunset)),
+    each<Boundary>(:clock(length - 300), :sunrise(start + length - date.next_sunrise)),
   )
   whole: List<Period> = [Period { start, end: start + length }]
   expect periods_on([rule], [date]) == whole

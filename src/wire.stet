@@ -4,7 +4,7 @@ import ./clocks { ChangeTime, ClockChange, ClockOffset, DaylightSaving, Saving }
 import ./gregorian { Month, Week, Weekday }
 import ./planner { Household }
 import ./protocol
-import ./rules { Mark, Rule, Shift, TimeOfDay }
+import ./rules { Boundary, Rule, Shift, TimeOfDay }
 import ./schedule { Change, Schedule }
 import ./sun { Latitude, Location, Longitude }
 import ./units { minute }
@@ -30,8 +30,8 @@ pub const max_request_size = 1200
 // may never light, or never go off.
 const max_clock_distance = 240 * minute
 
-// In version 2, this bit of a rule's weekdays byte says to skip it when it's short.
-const skips_short_bit: u8 = 0x80
+// In version 2, this bit of a rule's weekdays byte marks it "skip it when it's short".
+const mark_bit: u8 = 0x80
 
 const clock_change_size = 5
 const reply_header_size = 29
@@ -191,15 +191,15 @@ fn read_rule(edit fields: Cursor, version: Version) -> Rule {
   claim if fails cursor.Error(_) { (old fields.rest).size < 7 }
 
   bits = fields.u8()
-  skips_short = (bits & skips_short_bit) != 0
-  if skips_short and version == 1 { fail Refusal.bad_rule }
+  is_marked = (bits & mark_bit) != 0
+  if is_marked and version == 1 { fail Refusal.bad_rule }
 
-  start = read_mark(edit fields) else fail Refusal.bad_rule
-  end = read_mark(edit fields) else fail Refusal.bad_rule
-  Rule { weekdays: bits & ~skips_short_bit, start, end, skips_short }
+  start = read_boundary(edit fields) else fail Refusal.bad_rule
+  end = read_boundary(edit fields) else fail Refusal.bad_rule
+  Rule { weekdays: bits & ~mark_bit, start, end, is_marked }
 }
 
-fn read_mark(edit fields: Cursor) -> Mark? {
+fn read_boundary(edit fields: Cursor) -> Boundary? {
   kind = fields.u8()
   seconds = read_minutes(edit fields)
   match kind {

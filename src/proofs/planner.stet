@@ -11,7 +11,7 @@ spec fn Household.is_lit_by_dates(self, first: Int, next: Int, time: Int) -> Boo
 spec fn Household.is_marked_by_dates(self, first: Int, next: Int, time: Int) -> Bool {
   any number in -last_number..=last_number {
     first <= number < next
-      and any rule in @rules { rule.skips_short and rule.lights(@date(number), time) }
+      and any rule in @rules { rule.is_marked and rule.lights(@date(number), time) }
   }
 }
 
