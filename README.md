@@ -127,8 +127,8 @@ In London, "06:30 until sunrise" lights for five seconds on 12 September 2027, a
 - On a date when a marked rule would be on for less than 600 seconds, it's skipped: it never switches the lamp on or off, and takes no room in the reply. Otherwise it lights as it would without the mark.
 - That goes for every kind of start and end. The length is the whole period's, in elapsed seconds, even if it runs past midnight or began before the request.
 - Each marked rule is measured alone, whatever other rules touch or overlap it.
-- **Skipping doesn't make the lamp blink off.** Take a gap between two periods that aren't skipped. If it lasts under 1,200 elapsed seconds, and skipped periods cover all of it, the lamp stays on through it. So between "05:00 until 06:30" and "sunrise until 09:00", the rule above keeps the lamp on for its five seconds. That goes for every kind of start and end, on any date. Any other gap stays as it is, and a skipped period lights nothing else.
-- **A vacation** never changes what's skipped, and varies a joined period as one. If it would cut a lit period below ten minutes, and a marked rule that isn't skipped lights any of that period, then the period keeps its times from home.
+- **Skipping doesn't make the lamp blink off.** Take a gap between two periods that aren't skipped. If it lasts under 1,200 elapsed seconds, and skipped periods cover all of it, they **bridge** it, and the lamp stays on. So between "05:00 until 06:30" and "sunrise until 09:00", the rule above keeps the lamp on for its five seconds. That goes for every kind of start and end, on any date. Any other gap stays as it is, and a skipped period lights nothing else.
+- **A vacation** never changes what's skipped, and varies the periods around a bridged gap as one. If it would cut a lit period below ten minutes, and a marked rule that isn't skipped lights any of that period, then the period keeps its times from home.
 
 ## Limits
 - **A rule's wording decides the day on which it ends,** and never where the sun is that day. Near the divide at noon, that can surprise: in Tokyo "sunset until 11:45" never lights, and in Nome at midwinter "12:00 until sunrise" never goes off. So can the divide at 03:00: "sunrise until 03:00" never lights in London.
@@ -179,7 +179,7 @@ These are proved, from a request's bytes to its reply's, for any time within 18,
 **Vacations**
 - The changes are exactly those that the rules want, each moved by no more than the variation. None is added, dropped or swapped, though one can move into or out of the time that a schedule covers.
 - Each lit period, and each gap, keeps at least a third of its length.
-- Each end of a lit period moves by at most a third of the period's length, so it's never more than five thirds as long as the rules asked. Rules that touch or overlap, or that skipped periods join, count as one period.
+- Each end of a lit period moves by at most a third of the period's length, so it's never more than five thirds as long as the rules asked. Rules that touch or overlap, or whose gap is bridged, count as one period.
 
 **Checked on every call:** that the calculated solar noon and midnight are within 30 minutes of 12:00 and 00:00 by mean solar time. If they weren't, that request would get no reply. It depends only on the time, and a test that samples the whole range finds them within 20.
 
@@ -203,4 +203,4 @@ The server uses one core and 2 to 7 MB. A request's work grows with the days tha
 | As many overlapping sun rules as fit, in no order, which keep the light on for all 180 days | about 280 | about 280 |
 | The same, with every rule marked | | about 220 |
 | 165 marked rules of ten minutes, in no order, that start 11 minutes apart, and an unmarked one for all day | | about 190 |
-| The slowest found: 83 marked rules, joined by 83 that are skipped, which keep the light on for all 180 days | | about 160 |
+| The slowest found: 83 marked rules, and 83 skipped ones that bridge their gaps for all 180 days | | about 160 |

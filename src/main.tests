@@ -485,7 +485,7 @@ test "a skipped rule keeps the lamp on only if it covers the whole gap" {
   expect reply[28] == 1 and times_in(reply)[0] == 17_880
 }
 
-test "a skipped rule joins marked rules too, but not another that's skipped" {
+test "a skipped rule bridges a gap between marked rules too, but not beside a skipped one" {
   expect january_times([
     marked(five_to_six),
     marked(daily(clock(17, 58), clock(18, 7))),

@@ -3,7 +3,7 @@ import ./client { ask }
 import ./fixtures { clock, in_london, marked }
 import ./rules { Rule }
 
-test "a skipped period joins two dates' rules, if it's on the right weekday" {
+test "a skipped period bridges a gap between two dates' rules, if it's on the right weekday" {
   saturdays = Rule { weekdays: 0x20, start: clock(22), end: clock(23, 57) }
   midnight = marked(Rule { weekdays: 0x20, start: clock(23, 57), end: clock(0, 3) })
   sundays = Rule { weekdays: 0x40, start: clock(0, 3), end: clock(1) }

@@ -33,7 +33,7 @@ pub spec fn are_in_range(periods: [Period]) -> Bool {
   }
 }
 
-// Joins the periods that overlap or touch, and drops the empty ones.
+// Makes one period of those that overlap or touch, and drops the empty ones.
 pub fn merge(periods: [Period]) -> List<Period> {
   claim are_separate(result)
   claim if are_in_range(periods) { are_in_range(result) }
@@ -76,55 +76,56 @@ pub spec fn is_gap(periods: [Period], start: Int, end: Int) -> Bool {
     and every time in start..end { not is_lit(periods, time) }
 }
 
-pub spec fn is_in_filled_gap(periods: [Period], fillers: [Period], limit: Int, time: Int) -> Bool {
+// `time` is in a gap that's shorter than `limit`, and `bridges` cover all of that gap.
+pub spec fn is_in_bridged_gap(periods: [Period], bridges: [Period], limit: Int, time: Int) -> Bool {
   any start in time - limit..=time {
     any end in time + 1..start + limit {
-      is_gap(periods, start, end) and every between in start..end { is_lit(fillers, between) }
+      is_gap(periods, start, end) and every between in start..end { is_lit(bridges, between) }
     }
   }
 }
 
-// Joins the periods on either side of each gap that's shorter than `limit`, if a filler covers it.
-pub fn close_gaps(periods: [Period], fillers: [Period], limit: Int) -> List<Period> {
-  proved require are_separate(periods) and are_in_range(periods) and are_separate(fillers)
+// Keeps the light on through each gap that's shorter than `limit`, if one of `bridges` covers it.
+pub fn bridge_gaps(periods: [Period], bridges: [Period], limit: Int) -> List<Period> {
+  proved require are_separate(periods) and are_in_range(periods) and are_separate(bridges)
   claim are_separate(result) and are_in_range(result)
   claim every time: Int {
     is_lit(result, time)
-      == (is_lit(periods, time) or is_in_filled_gap(periods, fillers, limit, time))
+      == (is_lit(periods, time) or is_in_bridged_gap(periods, bridges, limit, time))
   }
 
-  if fillers.is_empty() { return copy periods }
+  if bridges.is_empty() { return copy periods }
 
   // Both lists can have a hundred periods a day, so this goes through each just once.
-  var joined = List<Period>(), next = 0
+  var bridged = List<Period>(), next = 0
   for at, period in periods {
-    invariant every passed in 0..next { at > 0 and fillers[passed].end < periods[at - 1].start }
-    invariant every earlier in joined { at > 0 and earlier.start <= periods[at - 1].start }
+    invariant every passed in 0..next { at > 0 and bridges[passed].end < periods[at - 1].start }
+    invariant every earlier in bridged { at > 0 and earlier.start <= periods[at - 1].start }
     invariant every time: Int {
-      is_lit(joined, time)
-        == (is_lit(periods[..at], time) or is_filled_before(periods, fillers, limit, at, time))
+      is_lit(bridged, time)
+        == (is_lit(periods[..at], time) or is_bridged_before(periods, bridges, limit, at, time))
     }
 
-    while next < fillers.size and fillers[next].end < period.start { next += 1 }
+    while next < bridges.size and bridges[next].end < period.start { next += 1 }
 
     gap = Period {
       start: if at > 0 { periods[at - 1].end } else { period.start },
       end: period.start,
     }
 
-    is_covered = fillers.get(next) is some(filler) and filler.start <= gap.start
+    is_covered = bridges.get(next) is some(bridge) and bridge.start <= gap.start
     start = if is_covered and gap.length() < limit { gap.start } else { period.start }
-    add_latest(edit joined, Period { start, end: period.end })
+    add_latest(edit bridged, Period { start, end: period.end })
   }
 
   prove every time: Int {
-    is_in_filled_gap(periods, fillers, limit, time)
-      == is_filled_before(periods, fillers, limit, periods.size, time)
+    is_in_bridged_gap(periods, bridges, limit, time)
+      == is_bridged_before(periods, bridges, limit, periods.size, time)
   } by {
-    filled_gaps_are_listed(periods, fillers, limit, time)
+    bridged_gaps_are_listed(periods, bridges, limit, time)
   }
 
-  joined
+  bridged
 }
 
 // Some of the time in `period` is lit.

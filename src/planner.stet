@@ -55,7 +55,7 @@ fn Household.add_dates(self, edit lighting: Lighting, first: Int, last: Int) {
 }
 
 // How far away a period can be, and still affect the light at some time.
-fn Household.reach(self) -> Int { @vacation.reach() + rules.shortest_gap }
+fn Household.reach(self) -> Int { @vacation.reach() + rules.bridge_limit }
 
 pub fn Household.plan(self, now: ClockTime, room: Size) -> Schedule {
   claim result.now == now and result.changes.size <= room
@@ -93,7 +93,7 @@ pub fn Household.plan(self, now: ClockTime, room: Size) -> Schedule {
     @add_dates(edit lighting, first, last)
 
     // Skipping a period mustn't make the lamp blink off between two others.
-    lit = periods.close_gaps(lighting.lit, lighting.skipped, limit: rules.shortest_gap)
+    lit = periods.bridge_gaps(lighting.lit, lighting.skipped, limit: rules.bridge_limit)
     drawn = @vacation.vary(lit)
     varied = vacation.keep_marked_long(lit, drawn, lighting.marked)
 

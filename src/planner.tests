@@ -292,7 +292,7 @@ const until_jump = daily(clock(23), clock(0, 55))
 const over_jump = marked(daily(clock(0, 55), clock(1, 30)))  // It lasts five minutes in spring.
 const after_jump = daily(clock(1, 30), clock(3))
 
-test "a clock change doesn't open a gap by making a marked rule short" {
+test "rules that a clock change makes short bridge a gap, like any that are skipped" {
   expect in_london([until_jump, over_jump, after_jump]).times_from(spring)[..2] == [39_600, 50_400]
 
   // Both of these last nine minutes, one on each side of the jump.
@@ -306,14 +306,14 @@ test "a clock change doesn't open a gap by making a marked rule short" {
   expect in_london(chain).times_from(spring)[..2] == [39_600, 50_400]
 }
 
-test "a rule that a clock change makes short is still skipped, unless it would close a gap" {
+test "a rule that a clock change makes short is skipped, and lights nothing unless it bridges a gap" {
   expect in_london([until_jump, over_jump]).times_from(spring)[..2] == [39_600, 46_500]
   expect in_london([over_jump, after_jump]).times_from(spring)[..2] == [46_800, 50_400]
   expect in_london([until_jump, over_jump, daily(clock(2, 1), clock(3))]).times_from(spring)[..4]
     == [39_600, 46_500, 46_860, 50_400]
 }
 
-test "a marked rule that's short on every date keeps the lamp on when the clocks change too" {
+test "a skipped period that ends at the clocks' jump bridges its gap" {
   chain: List<Rule> = [until_jump, marked(daily(clock(0, 55), clock(1))), daily(clock(1), clock(3))]
   expect in_london(chain).times_from(spring)[..2] == [39_600, 50_400]
 }
@@ -433,10 +433,10 @@ test "a vacation doesn't stretch a skipped period back into the schedule" (vacat
   expect home.times_from(spring).is_empty()
 }
 
-test "a skipped period that joins two others doesn't hold them to their times from home" {
+test "a skipped period that bridges a gap doesn't hold the light to its times from home" {
   vacation = Vacation { seed: 9, variation: 30 * minute }
   whole = Household { ..in_london([daily(clock(18), clock(18, 10))]), vacation }
-  joined = Household {
+  bridged = Household {
     ..whole,
     rules: [
       daily(clock(18), clock(18, 3)),
@@ -445,7 +445,7 @@ test "a skipped period that joins two others doesn't hold them to their times fr
     ],
   }
 
-  expect joined.periods_from(spring) == whole.periods_from(spring)
+  expect bridged.periods_from(spring) == whole.periods_from(spring)
 }
 
 test "a mark only holds the merged period that its rule lights" {

@@ -24,7 +24,7 @@ spec fn Household.is_skipped(self, time: Int) -> Bool {
 
 // The light would go off around `time` for under twenty minutes, and skipped periods cover all of
 // that.
-spec fn Household.is_in_joined_gap(self, time: Int) -> Bool {
+spec fn Household.is_in_bridged_gap(self, time: Int) -> Bool {
   any start in time - 1200..=time {
     any end in time + 1..start + 1200 {
       @is_lit_outright(start - 1)
@@ -38,7 +38,7 @@ spec fn Household.is_in_joined_gap(self, time: Int) -> Bool {
 pub spec fn Household.is_lit_by(self, rule: Rule, time: Int) -> Bool {
   any number in -last_number..=last_number {
     rule.lights(@date(number), time)
-      or (rule.skips(@date(number), time) and @is_in_joined_gap(time))
+      or (rule.skips(@date(number), time) and @is_in_bridged_gap(time))
   }
 }
 
@@ -165,7 +165,7 @@ pub proof fn no_mark_opens_a_short_gap(home: Household, start: Int, end: Int, ti
   require every between in start..end { home.is_lit_without_marks(between) }
   claim home.wants_light(time)
 
-  light_is_outright_or_joined(home, time)
+  light_is_outright_or_bridged(home, time)
   if not home.wants_light(time) { gap_is_within(home, start, end, time, time + 1, time) }
 }
 
@@ -175,8 +175,8 @@ pub proof fn skipped_periods_never_switch(home: Household, time: Int) {
   claim home.is_lit_outright(time) == home.wants_light(time)
   claim home.is_lit_outright(time - 1) == home.wants_light(time - 1)
 
-  light_is_outright_or_joined(home, time)
-  light_is_outright_or_joined(home, time - 1)
+  light_is_outright_or_bridged(home, time)
+  light_is_outright_or_bridged(home, time - 1)
 }
 
 // ## What a vacation makes of that
@@ -248,7 +248,7 @@ pub proof fn marked_rules_never_blink(
   require -eon <= start <= time < end <= eon, home.wants_change(start), home.wants_change(end)
   require every between in start..end { home.wants_light(between) }
   require home.rules.has(rule), rule.is_marked, home.is_lit_by(rule, time)
-  require not home.is_in_joined_gap(time)
+  require not home.is_in_bridged_gap(time)
   claim end - start >= 600
   claim home.moved(end) - home.moved(start) >= 600
 

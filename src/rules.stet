@@ -22,8 +22,8 @@ pub data Rule { weekdays: Weekdays, start: Boundary, end: Boundary, is_marked: B
 // A period is short if it lasts less than this.
 pub const long_enough = 10 * minute
 
-// Skipping periods never leaves a gap that's shorter than this in light that they would join.
-pub const shortest_gap = 20 * minute
+// Skipped periods bridge a gap that they cover, and so keep the lamp on, if it's shorter than this.
+pub const bridge_limit = 20 * minute
 
 const clock_noon = 12 * hour
 

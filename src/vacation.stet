@@ -49,7 +49,7 @@ fn Vacation.move(self, time: Int, before: Int, after: Int) -> Int {
 pub fn Vacation.vary(self, periods: [Period]) -> List<Period> {
   proved require are_separate(periods) and are_in_range(periods)
 
-  // No period is added, lost or joined to another, and none moves further than was asked.
+  // No period is added, lost or merged with another, and none moves further than was asked.
   claim result.size == periods.size and are_separate(result)
   claim are_within(@variation, periods, result)
   claim @moves(periods, result)

@@ -68,8 +68,8 @@ fn crowded_request(id: u32) -> List<u8> {
   bytes
 }
 
-// The slowest found. 83 skipped periods a day join 83 that aren't skipped, and keep the light on.
-fn joined_request(id: u32) -> List<u8> {
+// The slowest found. 83 skipped periods a day bridge the gaps between 83 that aren't skipped.
+fn bridged_request(id: u32) -> List<u8> {
   var bytes = header(id, 2)
   for pair in 0..83 {
     turn = 37 * pair % 83
@@ -134,7 +134,7 @@ fn play_switch(port: net.Port, number: Int, version: u8) {
   if version == 2 {
     check_steady(ask(socket, with_marks(overlapping_request(u32(number), version))), state: 1)
     check_steady(ask(socket, crowded_request(u32(number))), state: 1)
-    check_steady(ask(socket, joined_request(u32(number))), state: 1)
+    check_steady(ask(socket, bridged_request(u32(number))), state: 1)
 
     // Four minutes are always skipped. These clocks never change, so no autumn night stretches one.
     var short = with_marks(largest_request(u32(number), version))

@@ -1,17 +1,17 @@
 // Why the gaps between a list's neighbors are all the gaps that there are in time.
 part of periods
 
-// The gap before period `i` is under the limit, and inside one filler.
-spec fn is_filled(periods: [Period], fillers: [Period], limit: Int, i: Int) -> Bool {
-  0 < i < periods.size and periods[i].start - periods[i - 1].end < limit and any filler in fillers {
-    filler.start <= periods[i - 1].end and periods[i].start <= filler.end
+// The gap before period `i` is under the limit, and inside one bridge.
+spec fn is_bridged(periods: [Period], bridges: [Period], limit: Int, i: Int) -> Bool {
+  0 < i < periods.size and periods[i].start - periods[i - 1].end < limit and any bridge in bridges {
+    bridge.start <= periods[i - 1].end and periods[i].start <= bridge.end
   }
 }
 
 // `time` is in such a gap, between two of the first `count` periods.
-spec fn is_filled_before(
+spec fn is_bridged_before(
   periods: [Period],
-  fillers: [Period],
+  bridges: [Period],
   limit: Int,
   count: Int,
   time: Int,
@@ -19,28 +19,28 @@ spec fn is_filled_before(
   require count <= periods.size
 
   any i in 1..count {
-    periods[i - 1].end <= time < periods[i].start and is_filled(periods, fillers, limit, i)
+    periods[i - 1].end <= time < periods[i].start and is_bridged(periods, bridges, limit, i)
   }
 }
 
-proof fn filled_gaps_are_listed(periods: [Period], fillers: [Period], limit: Int, time: Int) {
-  require are_separate(periods), are_separate(fillers)
-  claim is_in_filled_gap(periods, fillers, limit, time)
-    == is_filled_before(periods, fillers, limit, periods.size, time)
+proof fn bridged_gaps_are_listed(periods: [Period], bridges: [Period], limit: Int, time: Int) {
+  require are_separate(periods), are_separate(bridges)
+  claim is_in_bridged_gap(periods, bridges, limit, time)
+    == is_bridged_before(periods, bridges, limit, periods.size, time)
 
   prove every i in 1..periods.size { is_gap(periods, periods[i - 1].end, periods[i].start) }
   prove every start in time - limit..=time {
     every end in time + 1..start + limit {
-      if is_gap(periods, start, end) and every between in start..end { is_lit(fillers, between) } {
+      if is_gap(periods, start, end) and every between in start..end { is_lit(bridges, between) } {
         any i in 1..periods.size {
           periods[i - 1].end == start
             and periods[i].start == end
-            and is_filled(periods, fillers, limit, i)
+            and is_bridged(periods, bridges, limit, i)
         }
       }
     }
   } by {
-    one_period_covers(fillers, start, end)
+    one_period_covers(bridges, start, end)
   }
 }
 

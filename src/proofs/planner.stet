@@ -83,7 +83,7 @@ proof fn no_other_date_matters(
   require every time: Int {
     is_lit(lit, time)
       == (is_lit(lighting.lit, time)
-        or periods.is_in_filled_gap(lighting.lit, lighting.skipped, 1200, time))
+        or periods.is_in_bridged_gap(lighting.lit, lighting.skipped, 1200, time))
   }
 
   claim home.is_described_by(now, end, lit)
@@ -106,8 +106,8 @@ proof fn same_gaps(home: Household, lighting: Lighting, time: Int) {
       and is_lit(lighting.skipped, near) == home.is_skipped(near)
   }
 
-  claim periods.is_in_filled_gap(lighting.lit, lighting.skipped, 1200, time)
-    == home.is_in_joined_gap(time)
+  claim periods.is_in_bridged_gap(lighting.lit, lighting.skipped, 1200, time)
+    == home.is_in_bridged_gap(time)
 }
 
 proof fn edges_are_ends(periods: [Period], time: Int) {
@@ -347,7 +347,7 @@ proof fn gap_is_within(home: Household, first: Int, last: Int, start: Int, end: 
   require every between in first..last { home.is_lit_without_marks(between) }
   require every between in start..end { not home.wants_light(between) }
   decreases (start - first) + (last - end)
-  claim home.is_in_joined_gap(time)
+  claim home.is_in_bridged_gap(time)
 
   if not home.wants_light(start - 1) {
     gap_is_within(home, first, last, start - 1, end, time)
@@ -359,11 +359,11 @@ proof fn gap_is_within(home: Household, first: Int, last: Int, start: Int, end: 
     prove every between in start..end {
       not home.is_lit_outright(between) and home.is_skipped(between)
     } by {
-      light_is_outright_or_joined(home, between)
+      light_is_outright_or_bridged(home, between)
     }
   }
 }
 
-proof fn light_is_outright_or_joined(home: Household, time: Int) {
-  claim home.wants_light(time) == (home.is_lit_outright(time) or home.is_in_joined_gap(time))
+proof fn light_is_outright_or_bridged(home: Household, time: Int) {
+  claim home.wants_light(time) == (home.is_lit_outright(time) or home.is_in_bridged_gap(time))
 }
