@@ -1,12 +1,11 @@
 // These tests run the real main on a simulated network and clock.
 import sim
-import time
 import server/scenarios { checkpoint, move_clock, send_sigterm, udp_connect_to, write_bytes }
 import ./client { evening_request, hex, padded, request_from }
 import ./clocks { DaylightSaving }
 import ./fixtures {
-  at, clock, daily, in_london, is_about, january_noon, london, marked, new_york, spring, sunday,
-  sydney, sydney_saving,
+  evening, six_to_eleven, extreme_times, at, clock, daily, in_london, is_about, january_noon,
+  london, marked, new_york, spring, sunday, sydney, sydney_saving,
 }
 import ./planner { Household }
 import ./rules { Boundary, Rule }
@@ -17,13 +16,17 @@ import ./vacation { Vacation }
 
 with scenarios
 
-fn set_clock(now: Moment) { move_clock(now - Moment.from_ms(checkpoint().at)) }
+const start_of_2025 = at("2025-01-01T00:00Z")
+
+fn set_clock(now: ClockTime) {
+  move_clock(Moment.from_seconds(now) - Moment.from_ms(checkpoint().at))
+}
 
 // Starts the server with its clock at `now`, and connects the client "switch" to it.
-fn with_server(now: Str, scenario: fn()) {
+fn with_server(now: ClockTime, scenario: fn()) {
   scenarios.run(main, settings: ["--listen", "127.0.0.1:8090"], () => {
     udp_connect_to("switch", 8090)
-    set_clock(time.parse(now) else panic("a bad time"))
+    set_clock(now)
     scenario()
   })
 }
@@ -44,7 +47,7 @@ fn changes_in(reply: [u8]) -> List<Change> {
 }
 
 test "a switch gets its present state, its next changes and a time to ask again" {
-  with_server("2027-01-06T12:00:00Z", () => {
+  with_server(january_noon, () => {
     reply = send(evening_request())
     expect reply[..20] == hex("44534b52 0000002a 01 00 0008 000000006b3e2cc0")
     expect reply.size == 61 and reply.be32(20) == 86_400 and reply[28] == 0
@@ -54,12 +57,12 @@ test "a switch gets its present state, its next changes and a time to ask again"
     expect changes[0].is_on and is_about(changes[0].time, "2027-01-06T15:38Z")
     expect changes[1] == Change { time: at("2027-01-06T23:00Z"), is_on: false }
     expect changes[7] == Change { time: at("2027-01-09T23:00Z"), is_on: false }
-    expect is_about(at("2027-01-06T12:00Z") + (reply.be32(24) else 0), "2027-01-10T15:43Z")
+    expect is_about(january_noon + (reply.be32(24) else 0), "2027-01-10T15:43Z")
   })
 }
 
 test "more padding gets more changes" {
-  with_server("2027-01-06T18:00:00Z", () => {
+  with_server(at("2027-01-06T18:00Z"), () => {
     expect changes_in(send(evening_request(68))).size == 9
     expect changes_in(send(evening_request(69))).size == 10
 
@@ -70,9 +73,9 @@ test "more padding gets more changes" {
 }
 
 test "a daily rule fills the largest reply" {
-  with_server("2027-01-06T12:00:00Z", () => {
-    now = at("2027-01-06T12:00Z")
-    home = Household { location: london, offset: 0, rules: [daily(clock(18), clock(23))] }
+  with_server(january_noon, () => {
+    now = january_noon
+    home = Household { location: london, offset: 0, rules: [six_to_eleven] }
     reply = send(request_from(home, 1200, version: 1))
     changes = changes_in(reply)
     expect reply[28] == 0 and changes.size == 292
@@ -90,7 +93,7 @@ test "a reply with room covers 180 days, and leaves out a change at the second t
   request =
     request_from(Household { location: london, offset: 0, rules: [mondays] }, 1200, version: 1)
   (delay, count, last, is_on) = each((0, 50, 14_950_800, false), (1, 51, 15_551_999, true))
-  now = at("2027-01-06T12:00Z") + delay
+  now = january_noon + delay
   reply = answer(request, now) else panic("no reply")
   expect changes_in(reply).size == count and reply.be32(24) == 15_552_000
   expect changes_in(reply).last() == Change { time: now + last, is_on }
@@ -99,12 +102,12 @@ test "a reply with room covers 180 days, and leaves out a change at the second t
 test "with no rules, the light is off for 180 days" {
   request =
     request_from(Household { location: london, offset: 0, rules: [] }, each(64, 1200), version: 1)
-  reply = answer(request, at("2027-01-06T12:00Z")) else panic("no reply")
+  reply = answer(request, january_noon) else panic("no reply")
   expect reply[28] == 0 and changes_in(reply).is_empty() and reply.be32(24) == 15_552_000
 }
 
 test "a switch on vacation gets the same varied times when it asks again" {
-  with_server("2027-01-06T12:00:00Z", () => {
+  with_server(january_noon, () => {
     var request = evening_request(100)
     at_home = changes_in(send(request))
     request[24] = 20
@@ -118,7 +121,7 @@ test "a switch on vacation gets the same varied times when it asks again" {
 }
 
 test "switches that ask at once each get their own reply" {
-  with_server("2027-01-06T12:00:00Z", () => {
+  with_server(january_noon, () => {
     for i in 0..3 { udp_connect_to("switch-{i}", 8090) }
 
     replies = simulate(only: [], () => tasks.map_index(3, i => {
@@ -142,7 +145,7 @@ test "the poles and the date line get a schedule, even at the ends of the clock'
   offset = each("fd30", "0348")
   latitude = each("faa2b580", "00000000", "055d4a80")
   longitude = each("f5456b00", "0aba9500")
-  now = each(-576_460_752_304, -1, 576_460_752_303)
+  now = each(extreme_times)
 
   // On the longest vacation, from 12 hours before sunset until 12 hours after sunrise.
   request =
@@ -153,28 +156,24 @@ test "the poles and the date line get a schedule, even at the ends of the clock'
 }
 
 test "a request that's too short, or of another version, is refused" {
-  with_server("2027-01-06T12:00:00Z", () => {
+  with_server(january_noon, () => {
     expect send(padded(hex("44534b51 0000002a 01"), 63)) == hex("44534b52 0000002a 01 02")
     expect send(hex("44534b51 0000002a 02 00")) == hex("44534b52 0000002a 02 02")
     expect send(hex("44534b51 0000002a 03 00")) == hex("44534b52 0000002a 01 01")
   })
 }
 
-const evening = daily(:sunset(-30 * minute), clock(23))
-
 test "a rule that mixes the sun with a distant clock is refused" {
   home = each(
     Household { location: new_york, offset: 300 * minute, rules: [evening] },
     Household { location: sydney, offset: 0, rules: [daily(:sunrise(0), clock(22))] },
   )
-  with_server("2027-01-06T12:00:00Z", () => {
+  with_server(january_noon, () => {
     expect send(request_from(home, version: 1)) == hex("44534b52 0000002a 01 07")
   })
 }
 
-fn status_of(request: [u8]) -> u8 {
-  (answer(request, at("2027-01-06T12:00Z")) else panic("no reply"))[9]
-}
+fn status_of(request: [u8]) -> u8 { (answer(request, january_noon) else panic("no reply"))[9] }
 
 test "a clock is distant beyond exactly 240 minutes, the shorter way around the dial" {
   (latitude, longitude, minutes, status) = each(
@@ -227,10 +226,8 @@ fn times_in(reply: [u8]) -> List<Int> {
   changes_in(reply).map(change => change.time - time_of(reply))
 }
 
-const six_to_eleven = daily(clock(18), clock(23))
-
 test "a version 2 schedule runs straight through a clock change" {
-  with_server("2027-03-27T12:00:00Z", () => {
+  with_server(spring, () => {
     request = request_from(in_london([six_to_eleven]))
     expect request[25..36] == hex("3c 03 05 06 00 3c 0a 05 06 00 78")
 
@@ -247,13 +244,13 @@ fn reply_to(home: Household, now: ClockTime, size: Size = 64) -> List<u8> {
 
 // test/readme_switch.py has a switch follow this reply to its end.
 test "a schedule can run out with the light on" {
-  reply = reply_to(in_london([evening]), 1_799_265_600)
+  reply = reply_to(in_london([evening]), at("2027-01-06T20:00Z"))
   expect reply[28] == 1 and changes_in(reply)[7].is_on and reply.be32(24) == 356_400
   expect times_in(reply) == [10_800, 70_739, 97_200, 157_218, 183_600, 243_699, 270_000, 330_182]
 }
 
 test "a full reply in winter already has the summer's clock times" {
-  reply = reply_to(in_london([six_to_eleven]), 1_799_236_800, size: 1200)
+  reply = reply_to(in_london([six_to_eleven]), january_noon, size: 1200)
   expect times_in(reply).size == 292 and times_in(reply).last() == 12_564_000
   expect reply.be32(24) == 12_632_400
 }
@@ -266,7 +263,8 @@ test "Sydney's clocks go back in April" {
     rules: [six_to_eleven],
   }
 
-  expect times_in(reply_to(home, 1_806_710_400))[..4] == [25_200, 43_200, 115_200, 133_200]
+  expect times_in(reply_to(home, at("2027-04-03T00:00Z")))[..4]
+    == [25_200, 43_200, 115_200, 133_200]
 }
 
 test "Lord Howe Island's clocks go forward by half an hour" {
@@ -281,7 +279,8 @@ test "Lord Howe Island's clocks go forward by half an hour" {
     rules: [six_to_eleven],
   }
 
-  expect times_in(reply_to(home, 1_822_435_200))[..4] == [27_000, 45_000, 111_600, 129_600]
+  expect times_in(reply_to(home, at("2027-10-02T00:00Z")))[..4]
+    == [27_000, 45_000, 111_600, 129_600]
 }
 
 test "New York's clocks go forward on the second Sunday of March, in a leap year too" {
@@ -296,7 +295,8 @@ test "New York's clocks go forward on the second Sunday of March, in a leap year
     rules: [six_to_eleven],
   }
 
-  expect times_in(reply_to(home, 1_836_388_800))[..4] == [39_600, 57_600, 122_400, 140_400]
+  expect times_in(reply_to(home, at("2028-03-11T12:00Z")))[..4]
+    == [39_600, 57_600, 122_400, 140_400]
 }
 
 test "Nuuk's clocks jump on the evening before the date that names the change" {
@@ -311,7 +311,7 @@ test "Nuuk's clocks jump on the evening before the date that names the change" {
     rules: [Rule { weekdays: 0x20, start: clock(18), end: clock(23, 30) }],
   }
 
-  reply = reply_to(home, at(spring))
+  reply = reply_to(home, spring)
   expect reply[28] == 0 and times_in(reply)[..2] == [28_800, 46_800]
 }
 
@@ -324,7 +324,7 @@ test "the most extreme daylight saving gets a schedule, even at the ends of the 
     daylight_saving: DaylightSaving { saving: 2 * hour, forward, back },
   }
 
-  reply = reply_to(home, each(-576_460_752_304, -1, 576_460_752_303), size: 1200)
+  reply = reply_to(home, each(extreme_times), size: 1200)
   expect reply[9] == 0 and changes_in(reply).size == 292
 }
 
@@ -338,7 +338,7 @@ test "any version 2 request gets a reply that fits, at any time" (now: Moment) {
 }
 
 test "version 2 with no saving gets version 1's schedule" {
-  now = at(spring)
+  now = spring
   first = answer(evening_request(), now) else panic("no reply")
   expect first[8] == 1 and times_in(first)[..4] == [21_296, 39_600, 107_797, 126_000]
 
@@ -350,7 +350,7 @@ test "version 2 with no saving gets version 1's schedule" {
 test "both the standard and the summer clock have to be near solar time, in any season" {
   (longitude, status) = each((-45_000_000, 0), (-45_000_001, 7), (60_000_000, 0), (60_000_001, 7))
   home = Household { ..in_london([evening]), location: Location { ..london, longitude } }
-  now = at(each("2027-01-06T12:00Z", "2027-07-06T12:00Z"))
+  now = each(january_noon, at("2027-07-06T12:00Z"))
   var request = request_from(home)
   expect answer(request, now) is some(reply) and reply[8] == 2 and reply[9] == status
   expect status_of(request_from(Household { ..home, rules: [six_to_eleven] })) == 0
@@ -362,12 +362,14 @@ test "both the standard and the summer clock have to be near solar time, in any 
 const until_sunrise = daily(clock(6, 30), :sunrise(0))
 
 test "a marked morning rule skips the week when it would only blink" {
-  with_server("2027-09-11T12:00:00Z", () => {
+  with_server(at("2027-09-11T12:00Z"), () => {
     request = request_from(in_london([marked(until_sunrise)]))
     expect request[36..43] == hex("ff 00 01 86 01 00 00")
 
     reply = send(request)
-    expect time_of(reply) == 1_820_664_000 and reply[28] == 0 and reply.be32(24) == 1_013_400
+    expect time_of(reply) == at("2027-09-11T12:00Z")
+      and reply[28] == 0
+      and reply.be32(24) == 1_013_400
     expect times_in(reply)
       == [667_800, 668_475, 754_200, 754_971, 840_600, 841_467, 927_000, 927_963]
     expect times_in(send(request_from(in_london([until_sunrise]))))[..2] == [63_000, 63_005]
@@ -375,7 +377,7 @@ test "a marked morning rule skips the week when it would only blink" {
 }
 
 test "a marked evening rule skips to August, and the skipped evenings take no room" {
-  reply = reply_to(in_london([marked(daily(:sunset(0), clock(21)))]), 1_810_382_400)
+  reply = reply_to(in_london([marked(daily(:sunset(0), clock(21)))]), at("2027-05-15T12:00Z"))
   expect reply[28] == 0 and reply.be32(24) == 6_767_338
   expect times_in(reply) == [27_932, 28_800, 114_422, 115_200, 200_911, 201_600, 287_398, 288_000]
 }
@@ -387,7 +389,7 @@ test "a marked morning of 600 seconds lights, and one of 599 doesn't" {
     location: Location { ..london, longitude },
   }
 
-  reply = reply_to(home, 1_821_268_800)
+  reply = reply_to(home, at("2027-09-18T12:00Z"))
   expect reply[28] == 0 and times_in(reply)[..2] == [on, off]
 }
 
@@ -413,7 +415,7 @@ test "ten marked minutes light, and nine only light without the mark" {
 }
 
 test "a marked period that began before the request is measured whole" {
-  now = 1_799_258_880  // 18:08
+  now = at("2027-01-06T18:08Z")
   reply = reply_to(in_london([marked(ten_minutes)]), now)
   expect reply[28] == 1 and times_in(reply)[0] == 120
   expect stays_dark(in_london([marked(nine_minutes)]), now)
@@ -441,12 +443,13 @@ test "each marked rule is measured alone, and other rules light as usual" {
 test "five skipped seconds between two rules don't blink the lamp off" {
   (before, after) = (daily(clock(5), clock(6, 30)), daily(:sunrise(0), clock(9)))
   home = in_london([before, each(marked(until_sunrise), until_sunrise), after])
-  reply = reply_to(home, 1_820_664_000)
+  reply = reply_to(home, at("2027-09-11T12:00Z"))
   expect reply[28] == 0 and reply.be32(24) == 403_200
   expect times_in(reply) == [57_600, 72_000, 144_000, 158_400, 230_400, 244_800, 316_800, 331_200]
 
   away = Household { ..home, vacation: Vacation { seed: 9, variation: 30 * minute } }
-  expect times_in(reply_to(away, 1_820_664_000))[..4] == [58_372, 70_241, 145_706, 157_769]
+  expect times_in(reply_to(away, at("2027-09-11T12:00Z")))[..4]
+    == [58_372, 70_241, 145_706, 157_769]
 }
 
 test "a rule from sunset that the clocks make short doesn't blink the lamp off" {
@@ -455,7 +458,7 @@ test "a rule from sunset that the clocks make short doesn't blink the lamp off" 
     marked(daily(:sunset(0), clock(19, 35))),
     daily(clock(19, 35), clock(23)),
   ])
-  reply = reply_to(home, 1_806_192_000)
+  reply = reply_to(home, at("2027-03-28T00:00Z"))
   expect reply[28] == 0 and times_in(reply)[..4] == [39_600, 79_200, 126_000, 165_600]
 }
 
@@ -481,7 +484,7 @@ test "a skipped rule keeps the lamp on only if it covers the whole gap" {
     == [18_000, 21_600, 21_960, 39_600]
 
   home = in_london([five_to_six, skipped, daily(clock(18, 5), clock(23))])
-  reply = reply_to(home, 1_799_258_520)  // 18:02
+  reply = reply_to(home, at("2027-01-06T18:02Z"))
   expect reply[28] == 1 and times_in(reply)[0] == 17_880
 }
 
@@ -501,7 +504,7 @@ test "a skipped rule bridges a gap between marked rules too, but not beside a sk
 test "rules that nearly meet leave their short gap, marked or not" {
   plain: List<Rule> = [daily(clock(7), clock(17)), daily(:sunset(0), clock(23))]
   home = in_london(each(plain, plain.map(marked)))
-  reply = reply_to(home, 1_802_001_600)
+  reply = reply_to(home, at("2027-02-07T12:00Z"))
   expect reply[28] == 1 and times_in(reply)[..2] == [18_000, 18_025]
 }
 
@@ -523,7 +526,7 @@ test "version 1 refuses a mark" {
 }
 
 test "a datagram that isn't a request gets no reply" {
-  with_server("2027-01-06T12:00:00Z", () => {
+  with_server(january_noon, () => {
     expect send(hex("44534b51 0000002a 01")).is_empty()
     expect send(padded(hex("44534b52 0000002a 01"))).is_empty()
     expect send(padded(hex("44534b51 0000002a 01"), 1201)).is_empty()
@@ -536,31 +539,31 @@ test "a server whose clock is before 2025 is silent, and answers as soon as it g
   version_1 =
     request_from(Household { ..in_london([six_to_eleven]), daylight_saving: none }, version: 1)
   version_9 = padded(hex("44534b51 0000002a 09"))
-  unset = Moment.from_seconds(each(-1, 0, 946_684_800, 1_735_689_599))
-  with_server("2027-01-06T12:00:00Z", () => {
+  unset = each(-1, 0, at("2000-01-01T00:00Z"), start_of_2025 - 1)
+  with_server(january_noon, () => {
     for datagram in [request, version_1, version_9] {
       set_clock(unset)
       expect send(datagram).is_empty()
     }
 
-    set_clock(Moment.from_seconds(1_735_689_600))
+    set_clock(start_of_2025)
     reply = send(request)
-    expect time_of(reply) == 1_735_689_600 and reply[28] == 0
+    expect time_of(reply) == start_of_2025 and reply[28] == 0
     expect times_in(reply)[..2] == [64_800, 82_800]
     expect send(version_9) == hex("44534b52 0000002a 01 01")
   })
 }
 
 test "a server that starts with its clock before 2025 says so once, and keeps running" {
-  (now, lines) = each((-1, 1), (0, 1), (1_735_689_599, 1), (1_735_689_600, 0))
+  (now, lines) = each((-1, 1), (0, 1), (start_of_2025 - 1, 1), (start_of_2025, 0))
   scenarios.run(main, autostart: false, settings: ["--listen", "127.0.0.1:8090"], () => {
-    set_clock(Moment.from_seconds(now))
+    set_clock(now)
     since = checkpoint()
     scenarios.start([])
     udp_connect_to("switch", 8090)
     for _ in 0..2 { expect send(evening_request()).is_empty() == (lines == 1) }
 
-    set_clock(Moment.from_seconds(january_noon))
+    set_clock(january_noon)
     expect time_of(send(evening_request())) == january_noon
     expect since.log_lines().size == lines and since.exit_codes().is_empty()
     expect since.log_lines().all(line => line.contains("clock is before 2025"))
@@ -568,7 +571,7 @@ test "a server that starts with its clock before 2025 says so once, and keeps ru
 }
 
 test "SIGTERM stops the server at once" {
-  with_server("2027-01-06T12:00:00Z", () => {
+  with_server(january_noon, () => {
     since = checkpoint()
     send_sigterm()
     expect since.exit_codes() == [0] and checkpoint().at - since.at < 1000
@@ -591,7 +594,7 @@ test "a missing or bad address exits with 2" {
 }
 
 test "a port that's in use exits with 1" {
-  with_server("2027-01-06T12:00:00Z", () => {
+  with_server(january_noon, () => {
     expect scenarios.run_command("--listen 127.0.0.1:8090").exit_code == 1
   })
 }

@@ -1,7 +1,7 @@
 import sim
 import ./fixtures {
-  at, autumn, clock, daily, in_london, is_about, london, marked, reykjavik, spring, tromso,
-  uk_saving,
+  evening, six_to_eleven, january_noon, at, autumn, clock, daily, in_london, is_about, london,
+  marked, reykjavik, spring, tromso, uk_saving,
 }
 import ./schedule { Change }
 import ./units { day, hour, minute }
@@ -14,7 +14,7 @@ test "overlapping rules give one evening period" {
   home = Household {
     location: london,
     offset: 0,
-    rules: [daily(clock(20), clock(23, 30)), daily(:sunset(-30 * minute), clock(23))],
+    rules: [daily(clock(20), clock(23, 30)), evening],
   }
 
   plan = home.plan(at("2027-12-21T12:00Z"), room: 100)
@@ -45,7 +45,7 @@ test "an evening rule never lights the small hours, at any latitude in any week"
       longitude: 0,
     },
     offset: each(0, 2 * hour),
-    rules: [daily(:sunset(-30 * minute), clock(23))],
+    rules: [evening],
   }
 
   for week in 0..53 {
@@ -157,18 +157,14 @@ test "a vacation doesn't light an evening that a late sunset has canceled" (seed
 
 test "a vacation doesn't open a gap between rules that touch" (seed: u32) {
   vacation = Vacation { seed, variation: 30 * minute }
-  whole = Household { location: london, offset: 0, rules: [daily(clock(18), clock(23))], vacation }
+  whole = Household { location: london, offset: 0, rules: [six_to_eleven], vacation }
   split = Household { ..whole, rules: [daily(clock(20), clock(23)), daily(clock(18), clock(20))] }
-  now = at("2027-01-06T12:00Z")
+  now = january_noon
   expect split.plan(now, room: 100) == whole.plan(now, room: 100)
 }
 
 test "a vacation doesn't stretch six minutes before a late sunset into the night" {
-  home = Household {
-    location: reykjavik,
-    offset: 0,
-    rules: [daily(:sunset(-30 * minute), clock(23))],
-  }
+  home = Household { location: reykjavik, offset: 0, rules: [evening] }
 
   now = at("2027-05-30T12:00Z")
   on = at("2027-05-30T22:54Z") + 5
@@ -196,20 +192,20 @@ test "a merged period of three times the variation has the same times in every r
     vacation: Vacation { seed: 9, variation: 30 * minute },
   }
 
-  plan = home.plan(at("2027-01-06T12:00Z"), room: 8)
+  plan = home.plan(january_noon, room: 8)
   expect plan.changes.map(change => change.time - plan.now)
     == [22_021, 26_480, 106_255, 113_486, 194_615, 199_528, 282_329, 286_845]
 }
 
 // In seconds from the request. The light has to be off when it's made.
-fn Household.times_from(self, now: Str) -> List<Int> {
-  plan = @plan(at(now), room: 8)
+fn Household.times_from(self, now: ClockTime) -> List<Int> {
+  plan = @plan(now, room: 8)
   expect not plan.is_on
   plan.changes.map(change => change.time - plan.now)
 }
 
 test "a London light goes off at 23:00 by its clocks on every night of a year" {
-  home = in_london([daily(clock(18), clock(23))])
+  home = in_london([six_to_eleven])
   for midnight in at("2027-01-01T00:00Z")..at("2028-01-01T00:00Z") by day {
     is_summer = at("2027-03-28T00:00Z") <= midnight < at("2027-10-31T00:00Z")
     expect home.plan(midnight, room: 8).changes[1].time
@@ -219,7 +215,7 @@ test "a London light goes off at 23:00 by its clocks on every night of a year" {
 
 test "sunrise until 03:00 never lights in London" {
   home = in_london([daily(:sunrise(0), clock(3))])
-  expect home.times_from(each("2027-01-01T12:00Z", "2027-05-01T12:00Z", "2027-09-01T12:00Z"))
+  expect home.times_from(at(each("2027-01-01T12:00Z", "2027-05-01T12:00Z", "2027-09-01T12:00Z")))
     .is_empty()
 }
 
@@ -244,16 +240,15 @@ test "a time in the repeated hour is its first occurrence" {
 }
 
 test "a rule that lasts all day stays on through a clock change" {
-  plan = in_london([daily(clock(1, 30), clock(1, 30))]).plan(at(each(spring, autumn)), room: 8)
+  plan = in_london([daily(clock(1, 30), clock(1, 30))]).plan(each(spring, autumn), room: 8)
   expect plan.is_on and plan.changes.is_empty() and plan.until - plan.now == 15_552_000
 }
 
 test "a clock change moves a rule's clock time, and not its sunrise or sunset" {
-  expect in_london([daily(:sunset(-30 * minute), clock(23))]).times_from(spring)[..4]
-    == [21_296, 39_600, 107_797, 122_400]
+  expect in_london([evening]).times_from(spring)[..4] == [21_296, 39_600, 107_797, 122_400]
 
   nights = in_london([daily(:sunset(0), :sunrise(0))])
-  now = at(each(spring, autumn))
+  now = each(spring, autumn)
   expect nights.plan(now, room: 292)
     == Household { ..nights, daylight_saving: none }.plan(now, room: 292)
 }
@@ -262,20 +257,20 @@ test "standard time decides whether a rule ends on the next date, even in summer
   // Mean noon is at 11:20 here by standard time, and at 12:20 by the summer clock.
   east = Location { ..london, longitude: 10_000_000 }
   same_date = Household { ..in_london([daily(:sunset(0), clock(11, 20))]), location: east }
-  expect same_date.times_from("2027-06-21T12:00Z").is_empty()
+  expect same_date.times_from(at("2027-06-21T12:00Z")).is_empty()
 
   next_date = Household { ..same_date, rules: [daily(:sunset(0), clock(11, 19))] }
-  expect next_date.times_from("2027-06-21T12:00Z")[1] == 22 * hour + 19 * minute
+  expect next_date.times_from(at("2027-06-21T12:00Z"))[1] == 22 * hour + 19 * minute
 }
 
 test "a sunset that's only late by the summer clock leaves the light off" {
   // The sun sets at 20:21 by standard time.
   home = in_london([daily(:sunset(0), clock(21))])
-  expect home.times_from("2027-06-21T12:00Z")[0] > 30 * day
+  expect home.times_from(at("2027-06-21T12:00Z"))[0] > 30 * day
 }
 
 test "a vacation varies the times that the clock change has moved" {
-  home = in_london([daily(clock(18), clock(23))])
+  home = in_london([six_to_eleven])
   expect Household { ..home, vacation: Vacation { seed: 9, variation: 30 * minute } }.times_from(
     spring
   ) == [22_975, 40_589, 103_410, 123_490, 189_689, 208_297, 278_778, 293_787]
@@ -350,7 +345,7 @@ test "marked rules around a clock change match the slow model" (vacation: Vacati
   home = Household { ..in_london(rules_around_the_jump()), vacation }
 
   // The change may be just past the first week that the planner looks at.
-  now = at([spring, autumn][Sim.below(2)]) + 14 * hour - Sim.below(8 * day)
+  now = [spring, autumn][Sim.below(2)] + 14 * hour - Sim.below(8 * day)
   times = home.all_periods_around(now)
     .flat_map(period => [period.start, period.end])
     .filter(time => now < time < now + 15_552_000)
@@ -393,7 +388,7 @@ test "marked rules around the sun match the slow model" (moment: Moment, vacatio
 
 test "a mark never opens a gap of under twenty minutes in unbroken light" (moment: Moment) {
   is_by_sun = Sim.below(3) > 0
-  now = if is_by_sun { moment.seconds() } else { at([spring, autumn][Sim.below(2)]) }
+  now = if is_by_sun { moment.seconds() } else { [spring, autumn][Sim.below(2)] }
   home = in_london(if is_by_sun { rules_around_the_sun(now) } else { rules_around_the_jump() })
   plain = Household { ..home, rules: home.rules.map(rule => Rule { ..rule, is_marked: false }) }
   without_marks = plain.plan(now, room: 10_000)
@@ -408,8 +403,8 @@ test "a mark never opens a gap of under twenty minutes in unbroken light" (momen
 }
 
 // The lit periods of a full schedule, from a noon at which the light is off.
-fn Household.periods_from(self, now: Str) -> List<Period> {
-  plan = @plan(at(now), room: 292)
+fn Household.periods_from(self, now: ClockTime) -> List<Period> {
+  plan = @plan(now, room: 292)
   expect not plan.is_on
   plan.changes.chunks(2).map(pair => Period { start: pair[0].time, end: pair[1].time })
 }
@@ -417,7 +412,7 @@ fn Household.periods_from(self, now: Str) -> List<Period> {
 test "a vacation leaves a marked rule its ten minutes, and otherwise moves it as usual" {
   rule = daily(clock(18), clock(18, each(10, 11, 20)))
   vacation = Vacation { seed: 9, variation: each(10, 255) * minute }
-  now = "2027-01-06T12:00Z"
+  now = january_noon
   at_home = in_london([rule]).periods_from(now)
   unmarked = Household { ..in_london([rule]), vacation }.periods_from(now)
   away = Household { ..in_london([marked(rule)]), vacation }.periods_from(now)
@@ -450,19 +445,16 @@ test "a skipped period that bridges a gap doesn't hold the light to its times fr
 
 test "a mark only holds the merged period that its rule lights" {
   morning = daily(clock(7), clock(7, 10))
-  evening: List<Rule> = [
-    marked(daily(clock(18), clock(18, 10))),
-    daily(clock(18, 10), clock(18, 12)),
-  ]
+  dusk: List<Rule> = [marked(daily(clock(18), clock(18, 10))), daily(clock(18, 10), clock(18, 12))]
   skipped = marked(daily(clock(7), clock(7, 5)))
   home = Household {
-    ..in_london(evening + [morning, skipped]),
+    ..in_london(dusk + [morning, skipped]),
     vacation: Vacation { seed: 9, variation: 30 * minute },
   }
 
   unmarked = Household { ..home, rules: [daily(clock(18), clock(18, 12)), morning] }
-  usual = unmarked.periods_from("2027-01-06T12:00Z")
-  for i, period in home.periods_from("2027-01-06T12:00Z") {
+  usual = unmarked.periods_from(january_noon)
+  for i, period in home.periods_from(january_noon) {
     if i % 2 == 0 { expect period.length() >= 600 } else { expect period == usual[i] }
   }
 }

@@ -60,10 +60,13 @@ test "any place and date has a sunrise that's no earlier than the last sunset" (
 // the time alone. The step falls on each season many times in a century, in which the curve hardly
 // moves.
 test "a sundial is within 20 minutes of mean solar time, in any year that the clock can show" {
+  // That's a little more than 18,000 years on each side of 1970.
   for time in -578_000_000_000..578_000_000_000 by 53 * day {
     expect position_at(time).sundial_lead.abs() < 20.0 * 60.0
   }
 }
+
+const equation_epoch = at("2000-01-01T12:00Z")
 
 // The closed sunrise equation, which shares no code or constants with the module. `sign` is -1 for
 // sunrise and 1 for sunset, and `days` counts from 1 January 2000.
@@ -81,7 +84,7 @@ fn by_sunrise_equation(latitude: F64, longitude: F64, days: Int, sign: F64) -> F
     event = transit + sign * cosine.acos().to_degrees() / 360.0
   }
 
-  946_728_000.0 + event * 86_400.0
+  F64(equation_epoch) + event * 86_400.0
 }
 
 test "up to 60 degrees from the equator, it's within a minute of the sunrise equation until 2100" {
@@ -89,7 +92,7 @@ test "up to 60 degrees from the equator, it's within a minute of the sunrise equ
   longitude = each(-179, -74, 0, 139, 180)
   location = Location { latitude: latitude * 1_000_000, longitude: longitude * 1_000_000 }
   for days in 9000..36_525 by 193 {
-    daylight = location.on(946_684_800 + days * day - longitude * 240)
+    daylight = location.on(at("2000-01-01T00:00Z") + days * day - longitude * 240)
     expect F64(daylight.sunrise)
       .is_near(by_sunrise_equation(F64(latitude), F64(longitude), days, -1.0), 60.0)
     expect F64(daylight.sunset)
@@ -99,7 +102,7 @@ test "up to 60 degrees from the equator, it's within a minute of the sunrise equ
 
 // The sun's altitude in degrees, from the sunrise equation's terms.
 fn altitude_by_equation(latitude: F64, longitude: F64, time: Int) -> F64 {
-  days = F64(time - 946_728_000) / 86_400.0
+  days = F64(time - equation_epoch) / 86_400.0
   anomaly = (357.5291 + 0.98560028 * days).floor_mod(360.0).to_radians()
   center = 1.9148 * anomaly.sin() + 0.02 * (2.0 * anomaly).sin()
   ecliptic = anomaly + (center + 282.9372 + 0.0000471 * days).to_radians()

@@ -1,5 +1,5 @@
 import ./client { ask, evening_request, hex, padded, patched, reply_to, request_from, status_of }
-import ./fixtures { clock, daily, in_london, london, marked, sydney }
+import ./fixtures { evening, six_to_eleven, clock, daily, in_london, london, marked, sydney }
 import ./units { hour }
 
 // The evening request, with some of its bytes replaced. Its rule has no weekdays, so that any
@@ -14,7 +14,7 @@ fn request_with(at: Size, replacement: Str) -> List<u8> {
 
 test "every field of a request is read" {
   expect decode_request(evening_request())
-    == Household { location: london, offset: 0, rules: [daily(:sunset(-30 * minute), clock(23))] }
+    == Household { location: london, offset: 0, rules: [evening] }
 
   header = hex("44534b51 00000001 01 02 0294 fdfb3400 09034554 deadbeef ff")
   expect decode_request(padded(header + hex("1f 000186 01000f 60 020000 01ffc4"))) == Household {
@@ -66,13 +66,13 @@ test "every field of daylight saving is read" {
         forward: ClockChange { month: 10, week: 1, weekday: :monday, time: -hour },
         back: ClockChange { month: 4, week: 5, weekday: :sunday, time: 72 * hour },
       },
-      rules: [daily(clock(18), clock(23))],
+      rules: [six_to_eleven],
     }
 }
 
 // Returns why London's version 2 request is refused, once some of its bytes are replaced.
 fn refusal_with(at: Size, replacement: Str, size: Size = 64) -> Refusal? {
-  var bytes = request_from(in_london([daily(clock(18), clock(23))]), size)
+  var bytes = request_from(in_london([six_to_eleven]), size)
   for i, byte in hex(replacement) { bytes[at + i] = byte }
 
   _ = decode_request(bytes) catch refusal { return refusal }
@@ -122,14 +122,14 @@ test "version 2 has room for four rules in 64 bytes, and for 166 in 1,200" {
 test "version 2 reads the top bit of a rule's weekdays as its mark, and not as a day" {
   (byte, weekdays, is_marked): (u8, u8, Bool) =
     each((0x7f, 0x7f, false), (0x80, 0, true), (0xa0, 0x20, true), (0xff, 0x7f, true))
-  var request = request_from(in_london([marked(daily(clock(18), clock(23)))]))
+  var request = request_from(in_london([marked(six_to_eleven)]))
   request[36] = byte
   expect decode_request(request).rules
     == [Rule { weekdays, start: clock(18), end: clock(23), is_marked }]
 }
 
 test "a request with many faults is told of each in turn, as they're mended" {
-  valid = request_from(in_london([daily(clock(18), clock(23))]))
+  valid = request_from(in_london([six_to_eleven]))
   var request = copy valid
   for (position, fault) in [(8, "03"), (10, "7f"), (12, "7f"), (27, "06"), (37, "03"), (63, "01")] {
     request = patched(request, position, fault)
@@ -146,11 +146,7 @@ test "a request with many faults is told of each in turn, as they're mended" {
 }
 
 test "version 1 has room for 167 rules in 1,200 bytes" {
-  home = Household {
-    location: london,
-    offset: 0,
-    rules: List.filled(167, daily(clock(18), clock(23))),
-  }
+  home = Household { location: london, offset: 0, rules: List.filled(167, six_to_eleven) }
 
   reply = ask(home, size: 1200, version: 1)
   expect reply.changes.size == 292 and reply.changes[0].is_on and reply.covered == 12_636_000

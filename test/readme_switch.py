@@ -1,10 +1,14 @@
 #!/usr/bin/env python3
 # A switch's programmer copies README.md's Python, so this plays it against replies of our own.
-import contextlib, io, pathlib, random, struct, time
+import calendar, contextlib, io, pathlib, random, struct, time
 from unittest import mock
 
 readme = (pathlib.Path(__file__).resolve().parent.parent / "README.md").read_text("utf-8")
 example = readme.split("```python\n")[1].split("```")[0]
+
+
+def utc(year, month=1, day=1, hour=0):
+    return calendar.timegm((year, month, day, hour, 0, 0))
 
 
 def label(unix_time, is_on):
@@ -28,13 +32,13 @@ def play(now, is_on, changes, covered):
 
 # The example's own request at 20:00 on 6 January 2027. src/main.tests gets this reply.
 evenings = [10_800, 70_739, 97_200, 157_218, 183_600, 243_699, 270_000, 330_182]
-steps = play(1_799_265_600, True, evenings, covered=356_400)
+steps = play(utc(2027, 1, 6, hour=20), True, evenings, covered=356_400)
 assert steps[-2:] == ["Sun 15:43:02 UTC on", "Sun 23:00:00 UTC off"], steps
 
 # Whatever its schedule, a switch makes every change, and is off from the second that it runs out.
 draw = random.Random(1)
 for count in [0, 1, 2, 7, 8] * 20:
-    now, is_on = draw.randrange(1_735_689_600, 4_102_444_800), draw.choice([False, True])
+    now, is_on = draw.randrange(utc(2025), utc(2100)), draw.choice([False, True])
     *changes, covered = sorted(draw.sample(range(1, 15_552_001), count + 1))
     expected = [label(now + seconds, is_on == (i % 2 == 1)) for i, seconds in enumerate(changes)]
     steps = play(now, is_on, changes, covered)
