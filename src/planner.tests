@@ -4,6 +4,7 @@ import ./fixtures {
   marked, reykjavik, spring, tromso, uk_saving,
 }
 import ./schedule { Change }
+import ./slow_model
 import ./units { day, hour, minute }
 
 fn Schedule.is_on_at(self, time: Int) -> Bool {
@@ -57,59 +58,11 @@ test "an evening rule never lights the small hours, at any latitude in any week"
   }
 }
 
-// Steps from one period to another, to see whether they leave no second out from `start` to `end`.
-fn are_chained(links: [Period], start: Int, end: Int) -> Bool {
-  var time = start
-  while time < end {
-    time = (links.first_where(link => link.start <= time < link.end) else return false).end
-  }
-
-  true
-}
-
-// A slow model, which takes every date of the longest schedule at once, and ten more on each side.
-fn Household.all_periods_around(self, now: ClockTime) -> List<Period> {
-  dates = calendar.dates(@location, @offset, @daylight_saving, now - 10 * day, now + 190 * day)
-  var kept = List<Period>(), with_mark = List<Period>(), skipped = List<Period>()
-  for rule in @rules {
-    for period in rules.periods_on([Rule { ..rule, is_marked: false }], dates) {
-      if not rule.is_marked or period.length() >= 600 {
-        kept.push(period)
-        if rule.is_marked { with_mark.push(period) }
-      } else {
-        skipped.push(period)
-      }
-    }
-  }
-
-  // The lamp stays on through a gap of under 1,200 seconds, if skipped periods cover all of it.
-  var lit = List<Period>()
-  for period in periods.merge(kept) {
-    if lit.last() is some(last)
-        and period.start - last.end < 1200
-        and are_chained(skipped, last.end, period.start) {
-      lit[lit.size - 1].end = period.end
-    } else {
-      lit.push(period)
-    }
-  }
-
-  var varied = @vacation.vary(lit)
-  for i, period in lit {
-    if varied[i].length() < 600
-        and with_mark.any(other => period.start <= other.start < period.end) {
-      varied[i] = period
-    }
-  }
-
-  varied
-}
-
 // Each period's edges are tried, for far more dates than the planner looks at.
 test "no date that matters is left out" (home: Household, moment: Moment) {
   now = moment.seconds()
   plan = home.plan(now, room: 10_000)
-  all = home.all_periods_around(now)
+  all = slow_model.periods_around(home, now)
   for edge in all.flat_map(period => [period.start - 1, period.start, period.end - 1, period.end]) {
     if now <= edge < plan.until {
       expect plan.is_on_at(edge) == all.any(period => period.start <= edge < period.end)
@@ -124,14 +77,7 @@ test "a plan has every change that fits, up to 180 days ahead" (
   moment: Moment,
   room: Room,
 ) {
-  now = moment.seconds()
-  end = now + 15_552_000
-  times = home.all_periods_around(now)
-    .flat_map(period => [period.start, period.end])
-    .filter(time => now < time < end)
-  plan = home.plan(now, room)
-  expect plan.changes.map(change => change.time) == times.first_items(room)
-  expect plan.until == (times.get(room) else end)
+  slow_model.check_plan(home, moment.seconds(), room)
 }
 
 test "asking again later gives the rest of the same schedule" (home: Household, moment: Moment) {
@@ -346,10 +292,7 @@ test "marked rules around a clock change match the slow model" (vacation: Vacati
 
   // The change may be just past the first week that the planner looks at.
   now = [spring, autumn][Sim.below(2)] + 14 * hour - Sim.below(8 * day)
-  times = home.all_periods_around(now)
-    .flat_map(period => [period.start, period.end])
-    .filter(time => now < time < now + 15_552_000)
-  expect home.plan(now, room: 100).changes.map(change => change.time) == times.first_items(100)
+  slow_model.check_plan(home, now, room: 100)
 }
 
 // Short rules that mostly meet, around a sunrise or a sunset in London on the day after `now`.
@@ -380,10 +323,7 @@ fn rules_around_the_sun(now: ClockTime) -> List<Rule> {
 test "marked rules around the sun match the slow model" (moment: Moment, vacation: Vacation) {
   now = moment.seconds()
   home = Household { ..in_london(rules_around_the_sun(now)), vacation }
-  times = home.all_periods_around(now)
-    .flat_map(period => [period.start, period.end])
-    .filter(time => now < time < now + 15_552_000)
-  expect home.plan(now, room: 100).changes.map(change => change.time) == times.first_items(100)
+  slow_model.check_plan(home, now, room: 100)
 }
 
 test "a mark never opens a gap of under twenty minutes in unbroken light" (moment: Moment) {
