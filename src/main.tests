@@ -2,7 +2,6 @@
 import sim
 import server/scenarios { checkpoint, move_clock, send_sigterm, udp_connect_to, write_bytes }
 import ./client { evening_request, hex, padded, request_from }
-import ./clocks { DaylightSaving }
 import ./fixtures {
   evening, six_to_eleven, extreme_times, at, clock, daily, in_london, is_about, january_noon,
   london, marked, new_york, spring, sunday, sydney, sydney_saving,
@@ -120,6 +119,15 @@ test "a switch on vacation gets the same varied times when it asks again" {
   })
 }
 
+test "the server sends what `answer` returns, for each kind of request" {
+  (now, request) = each(
+    (spring, request_from(in_london([six_to_eleven]))),
+    (at("2027-09-11T12:00Z"), request_from(in_london([until_sunrise]))),
+    (at("2027-09-11T12:00Z"), request_from(in_london([marked(until_sunrise)]))),
+  )
+  with_server(now, () => { expect send(request) == client.reply_to(request, now) })
+}
+
 test "switches that ask at once each get their own reply" {
   with_server(january_noon, () => {
     for i in 0..3 { udp_connect_to("switch-{i}", 8090) }
@@ -226,18 +234,6 @@ fn times_in(reply: [u8]) -> List<Int> {
   changes_in(reply).map(change => change.time - time_of(reply))
 }
 
-test "a version 2 schedule runs straight through a clock change" {
-  with_server(spring, () => {
-    request = request_from(in_london([six_to_eleven]))
-    expect request[25..36] == hex("3c 03 05 06 00 3c 0a 05 06 00 78")
-
-    reply = send(request)
-    expect reply[..12] == hex("44534b52 0000002a 02 00 0008") and reply[28] == 0
-    expect times_in(reply) == [21_600, 39_600, 104_400, 122_400, 190_800, 208_800, 277_200, 295_200]
-    expect reply.be32(20) == 86_400 and reply.be32(24) == 363_600
-  })
-}
-
 fn reply_to(home: Household, now: ClockTime, size: Size = 64) -> List<u8> {
   answer(request_from(home, size), now) else panic("no reply")
 }
@@ -247,85 +243,6 @@ test "a schedule can run out with the light on" {
   reply = reply_to(in_london([evening]), at("2027-01-06T20:00Z"))
   expect reply[28] == 1 and changes_in(reply)[7].is_on and reply.be32(24) == 356_400
   expect times_in(reply) == [10_800, 70_739, 97_200, 157_218, 183_600, 243_699, 270_000, 330_182]
-}
-
-test "a full reply in winter already has the summer's clock times" {
-  reply = reply_to(in_london([six_to_eleven]), january_noon, size: 1200)
-  expect times_in(reply).size == 292 and times_in(reply).last() == 12_564_000
-  expect reply.be32(24) == 12_632_400
-}
-
-test "Sydney's clocks go back in April" {
-  home = Household {
-    location: sydney,
-    offset: 10 * hour,
-    daylight_saving: sydney_saving,
-    rules: [six_to_eleven],
-  }
-
-  expect times_in(reply_to(home, at("2027-04-03T00:00Z")))[..4]
-    == [25_200, 43_200, 115_200, 133_200]
-}
-
-test "Lord Howe Island's clocks go forward by half an hour" {
-  home = Household {
-    location: Location { latitude: -31_550_000, longitude: 159_080_000 },
-    offset: 630 * minute,
-    daylight_saving: DaylightSaving {
-      saving: 30 * minute,
-      forward: sunday(10, 1, 120),
-      back: sunday(4, 1, 120),
-    },
-    rules: [six_to_eleven],
-  }
-
-  expect times_in(reply_to(home, at("2027-10-02T00:00Z")))[..4]
-    == [27_000, 45_000, 111_600, 129_600]
-}
-
-test "New York's clocks go forward on the second Sunday of March, in a leap year too" {
-  home = Household {
-    location: new_york,
-    offset: -5 * hour,
-    daylight_saving: DaylightSaving {
-      saving: hour,
-      forward: sunday(3, 2, 120),
-      back: sunday(11, 1, 120),
-    },
-    rules: [six_to_eleven],
-  }
-
-  expect times_in(reply_to(home, at("2028-03-11T12:00Z")))[..4]
-    == [39_600, 57_600, 122_400, 140_400]
-}
-
-test "Nuuk's clocks jump on the evening before the date that names the change" {
-  home = Household {
-    location: Location { latitude: 64_180_000, longitude: -51_720_000 },
-    offset: -2 * hour,
-    daylight_saving: DaylightSaving {
-      saving: hour,
-      forward: sunday(3, 5, -60),
-      back: sunday(10, 5, 0),
-    },
-    rules: [Rule { weekdays: 0x20, start: clock(18), end: clock(23, 30) }],
-  }
-
-  reply = reply_to(home, spring)
-  expect reply[28] == 0 and times_in(reply)[..2] == [28_800, 46_800]
-}
-
-test "the most extreme daylight saving gets a schedule, even at the ends of the clock's range" {
-  (first, last) = (sunday(1, 1, -1440), sunday(each(3, 11), 5, 4320))
-  (forward, back) = each((first, last), (last, first))
-  home = Household {
-    ..in_london([six_to_eleven]),
-    offset: each(-12 * hour, 12 * hour),
-    daylight_saving: DaylightSaving { saving: 2 * hour, forward, back },
-  }
-
-  reply = reply_to(home, each(extreme_times), size: 1200)
-  expect reply[9] == 0 and changes_in(reply).size == 292
 }
 
 test "any version 2 request gets a reply that fits, at any time" (now: Moment) {

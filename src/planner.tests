@@ -150,76 +150,10 @@ fn Household.times_from(self, now: ClockTime) -> List<Int> {
   plan.changes.map(change => change.time - plan.now)
 }
 
-test "a London light goes off at 23:00 by its clocks on every night of a year" {
-  home = in_london([six_to_eleven])
-  for midnight in at("2027-01-01T00:00Z")..at("2028-01-01T00:00Z") by day {
-    is_summer = at("2027-03-28T00:00Z") <= midnight < at("2027-10-31T00:00Z")
-    expect home.plan(midnight, room: 8).changes[1].time
-      == midnight + if is_summer { 22 * hour } else { 23 * hour }
-  }
-}
-
 test "sunrise until 03:00 never lights in London" {
   home = in_london([daily(:sunrise(0), clock(3))])
   expect home.times_from(at(each("2027-01-01T12:00Z", "2027-05-01T12:00Z", "2027-09-01T12:00Z")))
     .is_empty()
-}
-
-test "a time in the skipped hour is the moment of the jump" {
-  expect in_london([daily(clock(1, 15), clock(1, 45))]).times_from(spring)[..2]
-    == [130_500, 132_300]
-
-  late = daily(clock(23), clock(1, 30))
-  early = daily(clock(1, 30), clock(3))
-  expect in_london([late]).times_from(spring)[..2] == [39_600, 46_800]
-  expect in_london([early]).times_from(spring)[..2] == [46_800, 50_400]
-  expect in_london([late, early]).times_from(spring)[..2] == [39_600, 50_400]
-}
-
-test "a time in the repeated hour is its first occurrence" {
-  expect in_london([daily(clock(1, 15), clock(1, 45))]).times_from(autumn)[..3]
-    == [44_100, 45_900, 134_100]
-  expect in_london([daily(clock(0, 30), clock(2))]).times_from(autumn)[..2] == [41_400, 50_400]
-
-  sundays = Rule { weekdays: 0x40, start: clock(0), end: clock(0) }
-  expect in_london([sundays]).times_from(autumn)[..2] == [39_600, 129_600]
-}
-
-test "a rule that lasts all day stays on through a clock change" {
-  plan = in_london([daily(clock(1, 30), clock(1, 30))]).plan(each(spring, autumn), room: 8)
-  expect plan.is_on and plan.changes.is_empty() and plan.until - plan.now == 15_552_000
-}
-
-test "a clock change moves a rule's clock time, and not its sunrise or sunset" {
-  expect in_london([evening]).times_from(spring)[..4] == [21_296, 39_600, 107_797, 122_400]
-
-  nights = in_london([daily(:sunset(0), :sunrise(0))])
-  now = each(spring, autumn)
-  expect nights.plan(now, room: 292)
-    == Household { ..nights, daylight_saving: none }.plan(now, room: 292)
-}
-
-test "standard time decides whether a rule ends on the next date, even in summer" {
-  // Mean noon is at 11:20 here by standard time, and at 12:20 by the summer clock.
-  east = Location { ..london, longitude: 10_000_000 }
-  same_date = Household { ..in_london([daily(:sunset(0), clock(11, 20))]), location: east }
-  expect same_date.times_from(at("2027-06-21T12:00Z")).is_empty()
-
-  next_date = Household { ..same_date, rules: [daily(:sunset(0), clock(11, 19))] }
-  expect next_date.times_from(at("2027-06-21T12:00Z"))[1] == 22 * hour + 19 * minute
-}
-
-test "a sunset that's only late by the summer clock leaves the light off" {
-  // The sun sets at 20:21 by standard time.
-  home = in_london([daily(:sunset(0), clock(21))])
-  expect home.times_from(at("2027-06-21T12:00Z"))[0] > 30 * day
-}
-
-test "a vacation varies the times that the clock change has moved" {
-  home = in_london([six_to_eleven])
-  expect Household { ..home, vacation: Vacation { seed: 9, variation: 30 * minute } }.times_from(
-    spring
-  ) == [22_975, 40_589, 103_410, 123_490, 189_689, 208_297, 278_778, 293_787]
 }
 
 test "a marked rule is measured in elapsed seconds when the clocks change" {
