@@ -3,7 +3,7 @@ import codec
 import ./fixtures { january_noon }
 import ./main { answer }
 import ./planner { Household }
-import ./schedule { Change }
+import ./schedule { Change, Schedule }
 import ./units { ClockTime, minute }
 
 // ## Requests
@@ -120,4 +120,9 @@ pub fn Reply.times(self, from: State) -> List<Int> {
 // The light is in that state for all 180 days.
 pub fn Reply.stays(self, state: State) -> Bool {
   @state == state and @changes.is_empty() and @covered == 15_552_000 and @ask_again == 86_400
+}
+
+// Whether a switch that obeys the plan is on at `time`.
+pub fn is_on_at(plan: Schedule, time: Int) -> Bool {
+  plan.changes.last_where(change => change.time <= time)?.is_on else plan.is_on
 }

@@ -234,8 +234,7 @@ test "Nuuk's clocks jump on the evening before the date that names the change" {
     rules: [Rule { weekdays: 0x20, start: clock(18), end: clock(23, 30) }],
   }
 
-  reply = ask(home, spring)
-  expect reply.times(from: :off)[..2] == [28_800, 46_800]
+  expect ask(home, spring).times(from: :off)[..2] == [28_800, 46_800]
 }
 
 test "the most extreme daylight saving gets a schedule, even at the ends of the clock's range" {

@@ -1,6 +1,7 @@
 // Places, times and rules that several modules' tests use.
 import time
-import ./clocks { ClockChange, DaylightSaving }
+import ./calendar { Date }
+import ./clocks { ClockChange, ClockOffset, DaylightSaving }
 import ./gregorian { Month, Week }
 import ./planner { Household }
 import ./rules { Boundary, Rule }
@@ -64,6 +65,10 @@ pub const autumn = at("2027-10-30T12:00Z")
 // The first second that the server's clock can show, the last of 1969, and the last of all.
 pub const extreme_times: [ClockTime; 3] = [-576_460_752_304, -1, 576_460_752_303]
 
+pub fn date_of(location: Location, offset: ClockOffset, time: Str) -> Date {
+  calendar.dates(location, offset, none, at(time), at(time))[0]
+}
+
 // ## Rules
 
 pub fn clock(hours: Int, minutes: Int = 0) -> Boundary { :clock(hours * hour + minutes * minute) }
@@ -73,6 +78,7 @@ pub fn daily(start: Boundary, end: Boundary) -> Rule { Rule { weekdays: 0b111_11
 pub fn marked(rule: Rule) -> Rule { Rule { ..rule, is_marked: true } }
 
 pub const evening = daily(:sunset(-30 * minute), clock(23))
+pub const until_sunrise = daily(clock(6, 30), :sunrise(0))
 pub const six_to_eleven = daily(clock(18), clock(23))
 
 pub fn in_london(take rules: List<Rule>) -> Household {

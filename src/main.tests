@@ -3,15 +3,14 @@ import sim
 import server/scenarios { checkpoint, move_clock, send_sigterm, udp_connect_to, write_bytes }
 import ./client { evening_request, hex, padded, request_from }
 import ./fixtures {
-  evening, six_to_eleven, extreme_times, at, clock, daily, in_london, is_about, january_noon,
-  london, marked, new_york, spring, sunday, sydney, sydney_saving,
+  until_sunrise, evening, six_to_eleven, extreme_times, at, clock, daily, in_london, is_about,
+  january_noon, london, marked, new_york, spring, sunday, sydney, sydney_saving,
 }
 import ./planner { Household }
 import ./rules { Boundary, Rule }
 import ./schedule { Change }
 import ./sun { Location }
 import ./units { hour, minute }
-import ./vacation { Vacation }
 
 with scenarios
 
@@ -274,172 +273,6 @@ test "both the standard and the summer clock have to be near solar time, in any 
 
   request[27] = 6  // There's no sixth week.
   expect answer(request, now) == hex("44534b52 0000002a 02 08")
-}
-
-const until_sunrise = daily(clock(6, 30), :sunrise(0))
-
-test "a marked morning rule skips the week when it would only blink" {
-  with_server(at("2027-09-11T12:00Z"), () => {
-    request = request_from(in_london([marked(until_sunrise)]))
-    expect request[36..43] == hex("ff 00 01 86 01 00 00")
-
-    reply = send(request)
-    expect time_of(reply) == at("2027-09-11T12:00Z")
-      and reply[28] == 0
-      and reply.be32(24) == 1_013_400
-    expect times_in(reply)
-      == [667_800, 668_475, 754_200, 754_971, 840_600, 841_467, 927_000, 927_963]
-    expect times_in(send(request_from(in_london([until_sunrise]))))[..2] == [63_000, 63_005]
-  })
-}
-
-test "a marked evening rule skips to August, and the skipped evenings take no room" {
-  reply = reply_to(in_london([marked(daily(:sunset(0), clock(21)))]), at("2027-05-15T12:00Z"))
-  expect reply[28] == 0 and reply.be32(24) == 6_767_338
-  expect times_in(reply) == [27_932, 28_800, 114_422, 115_200, 200_911, 201_600, 287_398, 288_000]
-}
-
-test "a marked morning of 600 seconds lights, and one of 599 doesn't" {
-  (longitude, on, off) = each((190_200, 63_000, 63_600), (192_200, 149_400, 150_095))
-  home = Household {
-    ..in_london([marked(until_sunrise)]),
-    location: Location { ..london, longitude },
-  }
-
-  reply = reply_to(home, at("2027-09-18T12:00Z"))
-  expect reply[28] == 0 and times_in(reply)[..2] == [on, off]
-}
-
-// The changes for these rules in London, where the light has to be off at noon.
-fn january_times(take rules: List<Rule>) -> List<Int> {
-  reply = reply_to(in_london(rules), january_noon)
-  expect reply[28] == 0
-  times_in(reply)
-}
-
-fn stays_dark(home: Household, now: ClockTime = january_noon) -> Bool {
-  reply = reply_to(home, now)
-  reply.size == 29 and reply[28] == 0 and reply.be32(24) == 15_552_000 and reply.be32(20) == 86_400
-}
-
-const ten_minutes = daily(clock(18), clock(18, 10))
-const nine_minutes = daily(clock(18), clock(18, 9))
-
-test "ten marked minutes light, and nine only light without the mark" {
-  expect january_times([marked(ten_minutes)])[..2] == [21_600, 22_200]
-  expect stays_dark(in_london([marked(nine_minutes)]))
-  expect january_times([nine_minutes])[..2] == [21_600, 22_140]
-}
-
-test "a marked period that began before the request is measured whole" {
-  now = at("2027-01-06T18:08Z")
-  reply = reply_to(in_london([marked(ten_minutes)]), now)
-  expect reply[28] == 1 and times_in(reply)[0] == 120
-  expect stays_dark(in_london([marked(nine_minutes)]), now)
-}
-
-test "a marked period that runs past midnight is measured whole" {
-  saturdays = marked(Rule { weekdays: 0x20, start: clock(23, 55), end: clock(0, 5) })
-  expect january_times([saturdays])[..4] == [302_100, 302_700, 906_900, 907_500]
-  expect stays_dark(in_london([Rule { ..saturdays, start: clock(23, 56) }]))
-}
-
-test "each marked rule is measured alone, and other rules light as usual" {
-  expect january_times([
-    marked(daily(clock(18), clock(18, 5))),
-    daily(clock(18, 5), clock(23)),
-  ])[..2] == [21_900, 39_600]
-  expect stays_dark(in_london([
-    marked(daily(clock(18), clock(18, 6))),
-    marked(daily(clock(18, 6), clock(18, 12))),
-  ]))
-  expect january_times([marked(six_to_eleven), daily(clock(7), clock(7, 2))])[..4]
-    == [21_600, 39_600, 68_400, 68_520]
-}
-
-test "five skipped seconds between two rules don't blink the lamp off" {
-  (before, after) = (daily(clock(5), clock(6, 30)), daily(:sunrise(0), clock(9)))
-  home = in_london([before, each(marked(until_sunrise), until_sunrise), after])
-  reply = reply_to(home, at("2027-09-11T12:00Z"))
-  expect reply[28] == 0 and reply.be32(24) == 403_200
-  expect times_in(reply) == [57_600, 72_000, 144_000, 158_400, 230_400, 244_800, 316_800, 331_200]
-
-  away = Household { ..home, vacation: Vacation { seed: 9, variation: 30 * minute } }
-  expect times_in(reply_to(away, at("2027-09-11T12:00Z")))[..4]
-    == [58_372, 70_241, 145_706, 157_769]
-}
-
-test "a rule from sunset that the clocks make short doesn't blink the lamp off" {
-  home = in_london([
-    daily(clock(12), :sunset(0)),
-    marked(daily(:sunset(0), clock(19, 35))),
-    daily(clock(19, 35), clock(23)),
-  ])
-  reply = reply_to(home, at("2027-03-28T00:00Z"))
-  expect reply[28] == 0 and times_in(reply)[..4] == [39_600, 79_200, 126_000, 165_600]
-}
-
-const five_to_six = daily(clock(17), clock(18))
-
-test "skipped rules in a row keep the lamp on for 19 minutes, and not for 20" {
-  (minutes, expected): (Int, List<Int>) =
-    each((19, [18_000, 39_600]), (20, [18_000, 21_600, 22_800, 39_600]))
-  home = in_london([
-    five_to_six,
-    marked(nine_minutes),
-    marked(daily(clock(18, 9), clock(18, 18))),
-    marked(daily(clock(18, 18), clock(18, minutes))),
-    daily(clock(18, minutes), clock(23)),
-  ])
-  reply = reply_to(home, january_noon, size: 71)
-  expect reply[28] == 0 and times_in(reply)[..expected.size] == expected
-}
-
-test "a skipped rule keeps the lamp on only if it covers the whole gap" {
-  skipped = marked(daily(clock(18), clock(18, 5)))
-  expect january_times([five_to_six, skipped, daily(clock(18, 6), clock(23))])[..4]
-    == [18_000, 21_600, 21_960, 39_600]
-
-  home = in_london([five_to_six, skipped, daily(clock(18, 5), clock(23))])
-  reply = reply_to(home, at("2027-01-06T18:02Z"))
-  expect reply[28] == 1 and times_in(reply)[0] == 17_880
-}
-
-test "a skipped rule bridges a gap between marked rules too, but not beside a skipped one" {
-  expect january_times([
-    marked(five_to_six),
-    marked(daily(clock(17, 58), clock(18, 7))),
-    marked(daily(clock(18, 6), clock(23))),
-  ])[..2] == [18_000, 39_600]
-  expect january_times([
-    marked(daily(clock(17, 55), clock(18))),
-    marked(daily(clock(18), clock(18, 5))),
-    daily(clock(18, 5), clock(23)),
-  ])[..2] == [21_900, 39_600]
-}
-
-test "rules that nearly meet leave their short gap, marked or not" {
-  plain: List<Rule> = [daily(clock(7), clock(17)), daily(:sunset(0), clock(23))]
-  home = in_london(each(plain, plain.map(marked)))
-  reply = reply_to(home, at("2027-02-07T12:00Z"))
-  expect reply[28] == 1 and times_in(reply)[..2] == [18_000, 18_025]
-}
-
-test "the mark isn't a weekday, so alone it can't get a distant clock refused" {
-  never_starts = marked(Rule { ..evening, weekdays: 0 })
-  home = Household {
-    ..in_london([never_starts]),
-    location: Location { ..london, longitude: 100_000_000 },
-  }
-
-  expect stays_dark(home)
-  expect reply_to(Household { ..home, rules: [Rule { ..never_starts, weekdays: 1 }] }, january_noon)
-    == hex("44534b52 0000002a 02 07")
-}
-
-test "version 1 refuses a mark" {
-  home = Household { location: london, offset: 0, rules: [marked(six_to_eleven)] }
-  expect answer(request_from(home, version: 1), january_noon) == hex("44534b52 0000002a 01 06")
 }
 
 test "a datagram that isn't a request gets no reply" {

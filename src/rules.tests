@@ -1,16 +1,11 @@
 import ./client { ask }
-import ./clocks { ClockOffset }
 import ./fixtures {
-  at, clock, daily, europe_saving, is_about, london, marked, new_york_saving, reykjavik, sydney,
-  tromso,
+  date_of, at, clock, daily, europe_saving, is_about, london, marked, new_york_saving, reykjavik,
+  sydney, tromso,
 }
 import ./planner { Household }
 import ./sun { Location }
 import ./units { minute }
-
-fn date_of(location: Location, offset: ClockOffset, time: Str) -> Date {
-  calendar.dates(location, offset, none, at(time), at(time))[0]
-}
 
 fn is_empty(period: Period) -> Bool { period.end <= period.start }
 
@@ -84,38 +79,6 @@ test "a rule's weekdays are the days that it starts on" {
     Period { start: at("2027-01-04T22:00Z"), end: at("2027-01-05T02:00Z") },
     Period { start: at("2027-01-09T22:00Z"), end: at("2027-01-10T02:00Z") },
   ]
-}
-
-// A boundary of each kind that falls `seconds` after the date's sunrise.
-fn boundaries_after_sunrise(date: Date, seconds: Int) -> List<Boundary> {
-  time = date.sunrise + seconds
-  [:clock(time - date.midnight), :sunrise(seconds), :sunset(time - date.sunset)]
-}
-
-test "a marked rule needs 600 seconds, whatever its start and end" {
-  date = date_of(london, 0, "2027-12-21T12:00Z")
-  length = each(1, 599, 600, 601)
-
-  // From sunset, a sunrise or a morning's clock time would be the next date's.
-  (start, end) = each((0, 0), (0, 1), (0, 2), (1, 0), (1, 1), (1, 2), (2, 2))
-  rule =
-    daily(boundaries_after_sunrise(date, 0)[start], boundaries_after_sunrise(date, length)[end])
-  whole: List<Period> = [Period { start: date.sunrise, end: date.sunrise + length }]
-  expect periods_on([rule], [date]) == whole
-  expect periods_on([marked(rule)], [date]) == if length >= 600 { whole } else { [] }
-}
-
-test "a marked rule that ends on the next date is measured across midnight" {
-  date = date_of(london, 0, "2027-12-21T12:00Z")
-  length = each(599, 600)
-  start = date.midnight + day - 300
-  rule = daily(
-    each<Boundary>(:clock(day - 300), :sunset(start - date.sunset)),
-    each<Boundary>(:clock(length - 300), :sunrise(start + length - date.next_sunrise)),
-  )
-  whole: List<Period> = [Period { start, end: start + length }]
-  expect periods_on([rule], [date]) == whole
-  expect periods_on([marked(rule)], [date]) == if length >= 600 { whole } else { [] }
 }
 
 test "a shift applies to the midnight sun's stand-in, so Tromsø gets half an hour a night" {

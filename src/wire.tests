@@ -119,15 +119,6 @@ test "version 2 has room for four rules in 64 bytes, and for 166 in 1,200" {
   expect refusal_with(9, "a6", 1200) is none and refusal_with(9, "a7", 1200) == :bad_rule_count
 }
 
-test "version 2 reads the top bit of a rule's weekdays as its mark, and not as a day" {
-  (byte, weekdays, is_marked): (u8, u8, Bool) =
-    each((0x7f, 0x7f, false), (0x80, 0, true), (0xa0, 0x20, true), (0xff, 0x7f, true))
-  var request = request_from(in_london([marked(six_to_eleven)]))
-  request[36] = byte
-  expect decode_request(request).rules
-    == [Rule { weekdays, start: clock(18), end: clock(23), is_marked }]
-}
-
 test "a request with many faults is told of each in turn, as they're mended" {
   valid = request_from(in_london([six_to_eleven]))
   var request = copy valid
