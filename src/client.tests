@@ -73,7 +73,7 @@ pub fn reply_to(request: [u8], now: ClockTime = january_noon) -> List<u8> {
   answer(request, now) else panic("no reply")
 }
 
-pub fn status_of(reply: [u8]) -> u8 { reply[9] }
+pub fn status_of(request: [u8]) -> u8 { reply_to(request)[9] }
 
 pub type State = on | off
 
@@ -81,7 +81,7 @@ pub type State = on | off
 pub data Reply { now: Int, ask_again: Int, covered: Int, state: State, changes: List<Change> }
 
 pub fn read_reply(bytes: [u8]) -> Reply {
-  expect status_of(bytes) == 0 and bytes.size == 29 + 4 * number_in(bytes[10..12])
+  expect bytes[9] == 0 and bytes.size == 29 + 4 * number_in(bytes[10..12])
 
   now = Int.wrap(bytes.be64(12) else panic("no time"))
   Reply {

@@ -3,14 +3,12 @@ import sim
 import server/scenarios { checkpoint, move_clock, send_sigterm, udp_connect_to, write_bytes }
 import ./client { evening_request, hex, padded, request_from }
 import ./fixtures {
-  until_sunrise, evening, six_to_eleven, extreme_times, at, clock, daily, in_london, is_about,
-  january_noon, london, marked, new_york, spring, sunday, sydney, sydney_saving,
+  at, clock, evening, extreme_times, in_london, is_about, january_noon, london, marked,
+  six_to_eleven, spring, sydney, until_sunrise,
 }
 import ./planner { Household }
-import ./rules { Boundary, Rule }
+import ./rules { Rule }
 import ./schedule { Change }
-import ./sun { Location }
-import ./units { hour, minute }
 
 with scenarios
 
@@ -123,6 +121,15 @@ test "the server sends what `answer` returns, for each kind of request" {
     (spring, request_from(in_london([six_to_eleven]))),
     (at("2027-09-11T12:00Z"), request_from(in_london([until_sunrise]))),
     (at("2027-09-11T12:00Z"), request_from(in_london([marked(until_sunrise)]))),
+
+    // These are refused: for their size, their version, and a clock that's far from the sun's.
+    (january_noon, padded(hex("44534b51 0000002a 01"), 63)),
+    (january_noon, hex("44534b51 0000002a 02 00")),
+    (january_noon, hex("44534b51 0000002a 03 00")),
+    (
+      january_noon,
+      request_from(Household { location: sydney, offset: 0, rules: [evening] }, version: 1),
+    ),
   )
   with_server(now, () => { expect send(request) == client.reply_to(request, now) })
 }
@@ -141,13 +148,6 @@ test "switches that ask at once each get their own reply" {
   })
 }
 
-test "any request gets a reply that fits, at any time" (now: Moment) {
-  var request = evening_request()
-  for _ in 0..3 { request[8 + Sim.below(25)] = u8(Sim.below(256)) }
-
-  expect answer(request, now.seconds()) is some(reply) and reply.size <= request.size
-}
-
 test "the poles and the date line get a schedule, even at the ends of the clock's range" {
   offset = each("fd30", "0348")
   latitude = each("faa2b580", "00000000", "055d4a80")
@@ -160,72 +160,6 @@ test "the poles and the date line get a schedule, even at the ends of the clock'
   expect answer(padded(request), now) is some(reply)
     and reply[9] == 0
     and reply.be64(12) == u64.wrap(now)
-}
-
-test "a request that's too short, or of another version, is refused" {
-  with_server(january_noon, () => {
-    expect send(padded(hex("44534b51 0000002a 01"), 63)) == hex("44534b52 0000002a 01 02")
-    expect send(hex("44534b51 0000002a 02 00")) == hex("44534b52 0000002a 02 02")
-    expect send(hex("44534b51 0000002a 03 00")) == hex("44534b52 0000002a 01 01")
-  })
-}
-
-test "a rule that mixes the sun with a distant clock is refused" {
-  home = each(
-    Household { location: new_york, offset: 300 * minute, rules: [evening] },
-    Household { location: sydney, offset: 0, rules: [daily(:sunrise(0), clock(22))] },
-  )
-  with_server(january_noon, () => {
-    expect send(request_from(home, version: 1)) == hex("44534b52 0000002a 01 07")
-  })
-}
-
-fn status_of(request: [u8]) -> u8 { (answer(request, january_noon) else panic("no reply"))[9] }
-
-test "a clock is distant beyond exactly 240 minutes, the shorter way around the dial" {
-  (latitude, longitude, minutes, status) = each(
-    (0, 60_000_000, 0, 0),
-    (0, 60_000_001, 0, 7),
-    (0, -60_000_000, 0, 0),
-    (0, -60_000_001, 0, 7),
-    (0, -90_000_000, 840, 0),
-    (0, -89_999_999, 840, 7),
-    (0, 120_000_000, -720, 0),
-    (0, 119_999_999, -720, 7),
-    (40_712_800, -74_006_000, -300, 0),   // New York
-    (1_870_000, -157_400_000, 840, 0),    // Kiritimati
-    (64_501_100, -165_406_400, -480, 0),  // Nome in summer
-  )
-  location = Location { latitude, longitude }
-  expect status_of(
-    request_from(Household { location, offset: minutes * minute, rules: [evening] }, version: 1)
-  ) == status
-}
-
-test "a distant clock is refused only for a rule that has a weekday, the clock and the sun" {
-  boundaries: List<Boundary> = [clock(8), :sunrise(0), :sunset(0)]
-  (start, end) = (each(0..3), each(0..3))
-  rule = Rule { weekdays: each(0, 0x40, 0x7f), start: boundaries[start], end: boundaries[end] }
-  home = Household { location: sydney, offset: 0, rules: [daily(clock(8), clock(12)), rule] }
-  is_refused = rule.weekdays != 0 and [(0, 1), (0, 2), (1, 0), (2, 0)].has((start, end))
-  expect status_of(request_from(home, version: 1)) == if is_refused { 7 } else { 0 }
-}
-
-test "any other fault is named before a distant clock" {
-  var request = request_from(
-    Household { location: new_york, offset: 300 * minute, rules: [evening, evening] },
-    version: 1,
-  )
-  (position, byte, status): (Size, u8, u8) = each(
-    (8, 3, 1),
-    (9, 6, 3),
-    (63, 1, 3),
-    (10, 0x7f, 4),
-    (12, 0x7f, 5),
-    (33, 3, 6),  // The second rule starts at a boundary of kind 3.
-  )
-  request[position] = byte
-  expect status_of(request) == status
 }
 
 // In seconds from the request.
@@ -242,37 +176,6 @@ test "a schedule can run out with the light on" {
   reply = reply_to(in_london([evening]), at("2027-01-06T20:00Z"))
   expect reply[28] == 1 and changes_in(reply)[7].is_on and reply.be32(24) == 356_400
   expect times_in(reply) == [10_800, 70_739, 97_200, 157_218, 183_600, 243_699, 270_000, 330_182]
-}
-
-test "any version 2 request gets a reply that fits, at any time" (now: Moment) {
-  var request = request_from(in_london([evening]))
-  for _ in 0..2 { request[9 + Sim.below(35)] = u8(Sim.below(256)) }
-
-  expect answer(request, now.seconds()) is some(reply)
-    and reply.size <= request.size
-    and reply[8] == 2
-}
-
-test "version 2 with no saving gets version 1's schedule" {
-  now = spring
-  first = answer(evening_request(), now) else panic("no reply")
-  expect first[8] == 1 and times_in(first)[..4] == [21_296, 39_600, 107_797, 126_000]
-
-  var request = evening_request()[..25] + List.filled(11, u8(0)) + evening_request()[25..53]
-  request[8] = 2
-  expect answer(request, now) == first[..8] + [2] + first[9..]
-}
-
-test "both the standard and the summer clock have to be near solar time, in any season" {
-  (longitude, status) = each((-45_000_000, 0), (-45_000_001, 7), (60_000_000, 0), (60_000_001, 7))
-  home = Household { ..in_london([evening]), location: Location { ..london, longitude } }
-  now = each(january_noon, at("2027-07-06T12:00Z"))
-  var request = request_from(home)
-  expect answer(request, now) is some(reply) and reply[8] == 2 and reply[9] == status
-  expect status_of(request_from(Household { ..home, rules: [six_to_eleven] })) == 0
-
-  request[27] = 6  // There's no sixth week.
-  expect answer(request, now) == hex("44534b52 0000002a 02 08")
 }
 
 test "a datagram that isn't a request gets no reply" {

@@ -1,8 +1,8 @@
 import sim
 import ./client { ask, is_on_at }
 import ./fixtures {
-  evening, six_to_eleven, january_noon, at, autumn, clock, daily, in_london, is_about, london,
-  marked, reykjavik, spring, tromso, uk_saving,
+  at, clock, daily, evening, in_london, is_about, january_noon, london, reykjavik, six_to_eleven,
+  tromso,
 }
 import ./schedule { Change }
 import ./slow_model

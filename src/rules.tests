@@ -1,7 +1,7 @@
 import ./client { ask }
 import ./fixtures {
-  date_of, at, clock, daily, europe_saving, is_about, london, marked, new_york_saving, reykjavik,
-  sydney, tromso,
+  at, clock, daily, date_of, europe_saving, is_about, london, new_york_saving, reykjavik, sydney,
+  tromso,
 }
 import ./planner { Household }
 import ./sun { Location }
