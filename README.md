@@ -194,6 +194,21 @@ These are proved, from a request's bytes to its reply's, for any time within 18,
 ## The code
 In src/, main has the socket and wire the bytes. planner joins the rest, in this order: sun, clocks (daylight saving, on gregorian's dates), calendar, rules, periods (merging), vacation and schedule. Two files only define what's claimed: protocol has the tables of bytes, and promises has what a household's light should do, with its lemmas in src/proofs/. test/run.stet tries the built server, and test/readme_switch.py the Python above.
 
+Each subject's tests are in one file of src/:
+
+| Subject | File |
+|-|-|
+| The real main, on a simulated network and clock | main.tests |
+| A request's fields, and why one is refused | wire.tests |
+| What rules light | rules.tests |
+| Daylight saving | clocks.tests |
+| Marked rules, including across clock changes and on vacation | marks.tests |
+| Vacations | vacation.tests |
+| How much a schedule covers | schedule.tests |
+| Random households, compared with the model in slow_model.tests | planner.tests |
+
+The other modules' tests are beside them. fixtures.tests has the places, times and rules that tests share, and client.tests builds requests and reads replies.
+
 The server uses one core and 2 to 7 MB. A request's work grows with the days that its schedule covers. These are replies a second, measured over the loopback address with about eight requests waiting. They vary by a fifth from run to run:
 
 | Request | Version 1 | Version 2, with daylight saving |

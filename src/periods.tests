@@ -1,4 +1,4 @@
-fn periods_of(pairs: [(Int, Int)]) -> List<Period> {
+pub fn periods_of(pairs: [(Int, Int)]) -> List<Period> {
   pairs.map(((start, end)) => Period { start, end })
 }
 

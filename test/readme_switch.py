@@ -30,7 +30,7 @@ def play(now, is_on, changes, covered):
     return [line.split(",")[0] for line in printed.getvalue().splitlines()[1:]]
 
 
-# The example's own request at 20:00 on 6 January 2027. src/main.tests gets this reply.
+# The example's own request at 20:00 on 6 January 2027. src/schedule.tests gets this reply.
 evenings = [10_800, 70_739, 97_200, 157_218, 183_600, 243_699, 270_000, 330_182]
 steps = play(utc(2027, 1, 6, hour=20), True, evenings, covered=356_400)
 assert steps[-2:] == ["Sun 15:43:02 UTC on", "Sun 23:00:00 UTC off"], steps
