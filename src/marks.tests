@@ -8,7 +8,7 @@ import ./fixtures {
 }
 import ./periods { Period }
 import ./planner { Household }
-import ./rules { Boundary, Rule, periods_on }
+import ./rules { Boundary, Rule, lighting_on }
 import ./slow_model
 import ./sun { Location }
 import ./units { ClockTime, day, hour, minute }
@@ -151,8 +151,8 @@ test "a marked rule needs 600 seconds, whatever its start and end" {
   rule =
     daily(boundaries_after_sunrise(date, 0)[start], boundaries_after_sunrise(date, length)[end])
   whole: List<Period> = [Period { start: date.sunrise, end: date.sunrise + length }]
-  expect periods_on([rule], [date]) == whole
-  expect periods_on([marked(rule)], [date]) == if length >= 600 { whole } else { [] }
+  expect lighting_on([rule], [date]).lit == whole
+  expect lighting_on([marked(rule)], [date]).lit == if length >= 600 { whole } else { [] }
 }
 
 test "a marked period that began before the request is measured whole" {
@@ -176,8 +176,8 @@ test "a marked rule that ends on the next date is measured across midnight" {
     each<Boundary>(:clock(length - 300), :sunrise(start + length - date.next_sunrise)),
   )
   whole: List<Period> = [Period { start, end: start + length }]
-  expect periods_on([rule], [date]) == whole
-  expect periods_on([marked(rule)], [date]) == if length >= 600 { whole } else { [] }
+  expect lighting_on([rule], [date]).lit == whole
+  expect lighting_on([marked(rule)], [date]).lit == if length >= 600 { whole } else { [] }
 }
 
 test "each marked rule is measured alone, and other rules light as usual" {

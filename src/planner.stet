@@ -4,7 +4,7 @@ part promises, proofs/planner
 import ./calendar { Date, date_numbered, last_number, number_at }
 import ./clocks { ClockOffset, DaylightSaving }
 import ./periods { Period, are_separate, is_edge, is_lit }
-import ./rules { Boundary, Rule }
+import ./rules { Boundary, Layer, Lighting, Rule }
 import ./schedule { Change, Schedule, horizon, state_at }
 import ./sun { Location }
 import ./units { ClockTime, day, eon, hour }
@@ -18,14 +18,8 @@ pub data Household {
   vacation: Vacation = Vacation {},
 }
 
-// What a household's rules make of some dates. Each list is merged.
-data Lighting {
-  lit: List<Period> = [],
-  marked: List<Period> = [],   // The part of that which marked rules light.
-  skipped: List<Period> = [],  // What marked rules would light, if it weren't short.
-}
-
-// Adds each date from the one that has the time `first` to the one that has `last`.
+// Adds each date from the one that has the time `first` to the one that has `last`, and keeps
+// each of the lighting's lists merged.
 fn Household.add_dates(self, edit lighting: Lighting, first: Int, last: Int) {
   require -eon <= first <= last <= eon
   claim every earliest: Int {
@@ -35,23 +29,21 @@ fn Household.add_dates(self, edit lighting: Lighting, first: Int, last: Int) {
   }
 
   dates = calendar.dates(@location, @offset, @daylight_saving, first, last)
-  lit = rules.periods_on(@rules, dates)
-  marked = rules.periods_on(@rules.filter(rule => rule.is_marked), dates)
-  skipped = rules.skipped_on(@rules, dates)
+  added = rules.lighting_on(@rules, dates)
 
   spec from = number_at(@offset, first)
   spec to = number_at(@offset, last + day)
   prove to == from + dates.size
   prove every number in from..to { dates[number - from] == @date(number) }
-  prove every time: Int { is_lit(lit, time) == @is_lit_by_dates(from, to, time) }
-  prove every time: Int { is_lit(marked, time) == @is_marked_by_dates(from, to, time) }
-  prove every time: Int {
-    is_lit(skipped, time) == @is_skipped_by_dates(from, to, time)
+  prove every layer: Layer {
+    every time: Int {
+      is_lit(added.layer(layer), time) == @dates_add_to(layer, from, to, time)
+    }
   }
 
-  lighting.lit = periods.merge(lighting.lit + lit)
-  lighting.marked = periods.merge(lighting.marked + marked)
-  lighting.skipped = periods.merge(lighting.skipped + skipped)
+  lighting.lit = periods.merge(lighting.lit + added.lit)
+  lighting.marked = periods.merge(lighting.marked + added.marked)
+  lighting.skipped = periods.merge(lighting.skipped + added.skipped)
 }
 
 // How far away a period can be, and still affect the light at some time.

@@ -129,13 +129,6 @@ spec fn stated_end(rule: Rule, date: Date) -> Int {
 pub const reach_before = 25 * hour
 pub const reach_after = 61 * hour
 
-// Some rule that starts on one of the dates has the light on at `time`.
-pub spec fn want_light(rules: [Rule], dates: [Date], time: Int) -> Bool {
-  any date in dates {
-    any rule in rules { rule.lights(date, time) }
-  }
-}
-
 // `time` is in the rule's period for the date, whether or not that's skipped.
 pub spec fn Rule.spans(self, date: Date, time: Int) -> Bool {
   @starts_on(date.weekday) and @period(date).start <= time < @period(date).end
@@ -145,53 +138,83 @@ pub spec fn Rule.lights(self, date: Date, time: Int) -> Bool {
   @spans(date, time) and (not @is_marked or @period(date).end - @period(date).start >= 600)
 }
 
-// Returns the period of each rule on each of its dates, unless it's skipped. They may overlap or be
-// empty.
-pub fn periods_on(rules: [Rule], dates: [Date]) -> List<Period> {
-  claim every time: Int { is_lit(result, time) == want_light(rules, dates, time) }
-  claim are_in_range(result)
-
-  var periods = List<Period>()
-  for date in dates {
-    spec earlier = periods
-    for rules_done, rule in rules {
-      invariant every time: Int {
-        is_lit(periods, time)
-          == (is_lit(earlier, time) or any done in rules[..rules_done] { done.lights(date, time) })
-      }
-
-      if not rule.starts_on(date.weekday) { continue }
-
-      period = rule.period(date)
-      if not (rule.is_marked and period.length() < long_enough) { periods.push(period) }
-    }
-  }
-
-  periods
-}
-
 // The rule would light `time`, but it's marked, and its period for the date is short.
 pub spec fn Rule.skips(self, date: Date, time: Int) -> Bool {
   @spans(date, time) and not @lights(date, time)
 }
 
-// Returns the periods that `periods_on` skips.
-pub fn skipped_on(rules: [Rule], dates: [Date]) -> List<Period> {
-  claim every time: Int {
-    is_lit(result, time) == any rule in rules {
-      any date in dates { rule.skips(date, time) }
+// What rules make of some dates.
+pub data Lighting {
+  lit: List<Period> = [],
+  marked: List<Period> = [],   // The part of that which marked rules light.
+  skipped: List<Period> = [],  // What marked rules would light, if it weren't short.
+}
+
+// One of a Lighting's lists, so that a claim can speak of all three at once.
+pub type Layer = lit | marked | skipped
+
+pub spec fn Lighting.layer(self, layer: Layer) -> [Period] {
+  match layer {
+    :lit => @lit
+    :marked => @marked
+    :skipped => @skipped
+  }
+}
+
+// The rule's period for the date has `time`, and belongs in that layer.
+pub spec fn Rule.adds_to(self, layer: Layer, date: Date, time: Int) -> Bool {
+  match layer {
+    :lit => @lights(date, time)
+    :marked => @is_marked and @lights(date, time)
+    :skipped => @skips(date, time)
+  }
+}
+
+// Returns the period of each rule on each of its dates. They may overlap or be empty.
+pub fn lighting_on(rules: [Rule], dates: [Date]) -> Lighting {
+  claim every layer: Layer {
+    every time: Int {
+      is_lit(result.layer(layer), time) == any date in dates {
+        any rule in rules { rule.adds_to(layer, date, time) }
+      }
     }
   }
 
-  var periods = List<Period>()
-  for rule in rules {
-    if not rule.is_marked { continue }
+  claim are_in_range(result.lit)
 
-    for date in dates {
+  var lighting = Lighting {}
+  for dates_done, date in dates {
+    invariant are_in_range(lighting.lit)
+    invariant every layer: Layer {
+      every time: Int {
+        is_lit(lighting.layer(layer), time) == any done in dates[..dates_done] {
+          any rule in rules { rule.adds_to(layer, done, time) }
+        }
+      }
+    }
+
+    spec earlier = lighting
+    for rules_done, rule in rules {
+      invariant are_in_range(lighting.lit)
+      invariant every layer: Layer {
+        every time: Int {
+          is_lit(lighting.layer(layer), time)
+            == (is_lit(earlier.layer(layer), time)
+              or any done in rules[..rules_done] { done.adds_to(layer, date, time) })
+        }
+      }
+
+      if not rule.starts_on(date.weekday) { continue }
+
       period = rule.period(date)
-      if rule.starts_on(date.weekday) and period.length() < long_enough { periods.push(period) }
+      if rule.is_marked and period.length() < long_enough {
+        lighting.skipped.push(period)
+      } else {
+        lighting.lit.push(period)
+        if rule.is_marked { lighting.marked.push(period) }
+      }
     }
   }
 
-  periods
+  lighting
 }

@@ -20,7 +20,7 @@ test "on from half an hour before sunset until eleven" {
 test "a rule's weekdays are the days that it starts on" {
   week = calendar.dates(london, 0, none, at("2027-01-04T00:00Z"), at("2027-01-10T00:00Z"))
   monday_and_saturday = Rule { weekdays: 0b010_0001, start: clock(22), end: clock(2) }
-  expect periods_on([monday_and_saturday], week) == [
+  expect lighting_on([monday_and_saturday], week).lit == [
     Period { start: at("2027-01-04T22:00Z"), end: at("2027-01-05T02:00Z") },
     Period { start: at("2027-01-09T22:00Z"), end: at("2027-01-10T02:00Z") },
   ]
@@ -29,7 +29,7 @@ test "a rule's weekdays are the days that it starts on" {
 test "a start before midnight belongs to its sunrise's date, for its weekday and its end" {
   week = calendar.dates(tromso, 2 * hour, none, at("2027-06-17T12:00Z"), at("2027-06-23T12:00Z"))
   monday = Rule { weekdays: 0b000_0001, start: :sunrise(-hour), end: clock(8) }
-  [period] = periods_on([monday], week) else panic("one period")
+  [period] = lighting_on([monday], week).lit else panic("one period")
   expect is_about(period.start, "2027-06-20T23:46+02:00")  // That's Sunday.
   expect period.end == at("2027-06-21T08:00+02:00")
 }

@@ -1,42 +1,21 @@
 // Why varying the periods of a few dates gives what promises.stet says of the whole calendar.
 part of planner
 
-// Some rule has the light on at `time`, counting the dates numbered from `first` up to `next`.
-spec fn Household.is_lit_by_dates(self, first: Int, next: Int, time: Int) -> Bool {
+// Some rule puts `time` in the layer, counting the dates numbered from `first` up to `next`.
+spec fn Household.dates_add_to(self, layer: Layer, first: Int, next: Int, time: Int) -> Bool {
   any number in -last_number..=last_number {
-    first <= number < next and any rule in @rules { rule.lights(@date(number), time) }
-  }
-}
-
-spec fn Household.is_marked_by_dates(self, first: Int, next: Int, time: Int) -> Bool {
-  any number in -last_number..=last_number {
-    first <= number < next
-      and any rule in @rules { rule.is_marked and rule.lights(@date(number), time) }
-  }
-}
-
-spec fn Household.is_skipped_by_dates(self, first: Int, next: Int, time: Int) -> Bool {
-  any number in -last_number..=last_number {
-    first <= number < next and any rule in @rules { rule.skips(@date(number), time) }
+    first <= number < next and any rule in @rules { rule.adds_to(layer, @date(number), time) }
   }
 }
 
 // It has the dates from the one with the time `first`, up to the one with the time `next`.
 spec fn Household.has_dates(self, lighting: Lighting, first: Int, next: Int) -> Bool {
   (from, to) = (number_at(@offset, first), number_at(@offset, next))
-  are_separate(lighting.lit)
-    and periods.are_in_range(lighting.lit)
-    and are_separate(lighting.marked)
-    and are_separate(lighting.skipped)
-    and (every time: Int {
-      is_lit(lighting.lit, time) == @is_lit_by_dates(from, to, time)
-    })
-    and (every time: Int {
-      is_lit(lighting.marked, time) == @is_marked_by_dates(from, to, time)
-    })
-    and every time: Int {
-      is_lit(lighting.skipped, time) == @is_skipped_by_dates(from, to, time)
+  periods.are_in_range(lighting.lit) and every layer: Layer {
+    are_separate(lighting.layer(layer)) and every time: Int {
+      is_lit(lighting.layer(layer), time) == @dates_add_to(layer, from, to, time)
     }
+  }
 }
 
 // The periods are what the rules want, as far as a vacation can see from between `now` and `end`.
