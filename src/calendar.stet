@@ -21,10 +21,24 @@ pub type Date {
   claim @sunset >= @mean_noon - 30 * minute
   claim @mean_noon + 11 * hour < @next_sunrise < @mean_noon + 25 * hour
 
+// Solar noon and midnight are within half an hour of their mean times, so this is more than enough.
+const sundial_margin = hour
+
+// A clock can be from any time zone, so mean noon can come at any time of a date. The earliest
+// sunrise is when that's 00:00, and the sun rises at the solar midnight before it.
+pub const max_sunrise_before_midnight = 12 * hour + sundial_margin
+
+// The latest is when mean noon is at the end of the date, and the next date's sun only rises at its
+// own solar noon, a day later.
+pub const max_next_sunrise_after_midnight = day + day + sundial_margin
+
+// A rule may end on the next date, so a date's clock times run up to 48:00.
+const clock_time_span = 2 * day
+
 // Returns when the household's clocks reach a time, given in seconds after 00:00 on this date.
 // From 24:00, it's a time on the next date.
 pub fn Date.clock_time(self, time: Int) -> Int {
-  require 0 <= time < 2 * day
+  require 0 <= time < clock_time_span
   claim @midnight + time - 2 * hour <= result <= @midnight + time
 
   standard = @midnight + time
@@ -56,6 +70,7 @@ pub spec fn date_numbered(
     sunrise: daylight_around(location, mean_noon).sunrise,
     sunset: daylight_around(location, mean_noon).sunset,
     next_sunrise: daylight_around(location, mean_noon + 86_400).sunrise,
+    // Its clock times run to the end of the next date, so a summer that begins by then counts.
     summer: if daylight_saving is some(yearly) {
       yearly.last_summer(offset, midnight + 2 * 86_400)
     } else {
@@ -129,8 +144,10 @@ pub fn dates(
     sunrise: daylights[i].sunrise,
     sunset: daylights[i].sunset,
     next_sunrise: daylights[i + 1].sunrise,
+    // A summer that begins before the date's last clock time can move that. Only the last one to
+    // begin by then matters, since any earlier one ended weeks before it.
     summer: daylight_saving.map(
-      yearly => yearly.last_summer(offset, first_midnight + (i + 2) * day)
+      yearly => yearly.last_summer(offset, first_midnight + i * day + clock_time_span)
     ),
   })
 }

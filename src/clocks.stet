@@ -138,6 +138,8 @@ pub fn Summer.adjust(self, standard: Int) -> Int {
   if @start <= standard and early < @end { max(early, @start) } else { standard }
 }
 
+// The last summer to begin by `time` is enough for any clock time in the two days before it, which
+// is how long a date's clock times run.
 pub proof fn adjusting_follows_the_clocks(
   offset: ClockOffset,
   yearly: DaylightSaving,

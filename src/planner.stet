@@ -46,8 +46,10 @@ fn Household.add_dates(self, edit lighting: Lighting, first: Int, last: Int) {
   lighting.skipped = periods.merge(lighting.skipped + added.skipped)
 }
 
-// How far away a period can be, and still affect the light at some time.
-fn Household.reach(self) -> Int { @vacation.reach() + rules.bridge_limit }
+// How far beyond each end of a schedule the rules' periods have to be known. The vacation depends
+// on the changes within its influence, and a gap at the edge of that may be bridged by what lies up
+// to the limit further on. `no_other_date_matters` proves that this is enough.
+fn Household.margin(self) -> Int { @vacation.influence() + rules.bridge_limit }
 
 pub fn Household.plan(self, now: ClockTime, room: Size) -> Schedule {
   claim result.now == now and result.changes.size <= room
@@ -71,17 +73,21 @@ pub fn Household.plan(self, now: ClockTime, room: Size) -> Schedule {
     }
   }
 
+  // An earlier date's periods have all ended before the margin begins.
+  earliest = now - @margin() - rules.max_after_midnight
+
   // Most replies fill within a week, and each date's sun takes a search. So start with a week, and
   // look a quarter further each time that isn't enough, working out only the dates that are new.
-  earliest = now - @reach() - rules.reach_after
   var days = 7, first = earliest, lighting = Lighting {}
   loop {
-    invariant earliest <= first <= now + days * day + @reach() + rules.reach_before
+    invariant earliest <= first <= now + days * day + @margin() + rules.max_before_midnight
     invariant @has_dates(lighting, earliest, first)
     decreases horizon / day - days
 
     end = now + days * day
-    last = end + @reach() + rules.reach_before
+
+    // A later date's periods all start after the margin ends.
+    last = end + @margin() + rules.max_before_midnight
     @add_dates(edit lighting, first, last)
 
     // Skipping a period mustn't make the lamp blink off between two others.

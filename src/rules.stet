@@ -7,8 +7,10 @@ import ./units { day, hour, minute }
 // What the household's clocks show, in seconds after 00:00.
 pub type TimeOfDay = Int where 0 <= it < day
 
+const max_shift = 12 * hour
+
 // Seconds after the sun's event, or before it if negative.
-pub type Shift = Int where -12 * hour <= it <= 12 * hour
+pub type Shift = Int where -max_shift <= it <= max_shift
 
 // Where a rule starts or ends.
 pub type Boundary = clock(TimeOfDay) | sunrise(Shift) | sunset(Shift)
@@ -24,6 +26,12 @@ pub const long_enough = 10 * minute
 
 // Skipped periods bridge a gap that they cover, and so keep the lamp on, if it's shorter than this.
 pub const bridge_limit = 20 * minute
+
+// A period starts at most 25 hours before the midnight that begins its date, and ends at most 61
+// after it. Both extremes are a sunrise with the largest shift, since sunsets and clock times fall
+// between them. `Rule.period` claims that no rule goes further.
+pub const max_before_midnight = calendar.max_sunrise_before_midnight + max_shift
+pub const max_after_midnight = calendar.max_next_sunrise_after_midnight + max_shift
 
 const clock_noon = 12 * hour
 
@@ -85,7 +93,8 @@ pub fn Rule.period(self, date: Date) -> Period {
   }
 
   claim result.start == time_of(@start, date) and result.end == stated_end(self, date)
-  claim result.start >= date.midnight - reach_before and result.end <= date.midnight + reach_after
+  claim result.start >= date.midnight - max_before_midnight
+    and result.end <= date.midnight + max_after_midnight
 
   start = match @start {
     :clock(time) => date.clock_time(time)
@@ -124,10 +133,6 @@ spec fn stated_end(rule: Rule, date: Date) -> Int {
     else => time_of(rule.end, date)
   }
 }
-
-// How far a date's periods can reach from the midnight that begins it.
-pub const reach_before = 25 * hour
-pub const reach_after = 61 * hour
 
 // `time` is in the rule's period for the date, whether or not that's skipped.
 pub spec fn Rule.spans(self, date: Date, time: Int) -> Bool {

@@ -12,11 +12,24 @@ pub type Variation = Int where 0 <= it <= 255 * 60
 // A change takes up to a third of the time on each side, so it can't meet its neighbor.
 const share = 3
 
-// A period that lasts this long is still long enough for a marked rule, however its ends move.
+// Each end can take a third of a period, which leaves a third. So one that lasts this long is still
+// long enough for a marked rule, however its ends move.
 const never_short = share * long_enough
 
-// How far away another change can be, and still affect what happens at some time.
-pub fn Vacation.reach(self) -> Int { (1 + share) * @variation + never_short }
+// How far away a change can be, and still affect the light at some time. That takes three steps.
+pub fn Vacation.influence(self) -> Int {
+  // A change can move across that time from this far away.
+  to_change = @variation
+
+  // Whether it's held depends on where the other end of its period goes, unless that period is
+  // too long to become short.
+  to_other_end = never_short
+
+  // That depends on the next change beyond, if a share of the distance is under the variation.
+  to_neighbor = share * @variation
+
+  to_change + to_other_end + to_neighbor
+}
 
 // The draw depends on the change's own time and not on when the switch asks, so it's repeatable.
 fn Vacation.draw(self, time: Int, choices: Int) -> Int {

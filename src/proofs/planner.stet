@@ -56,8 +56,8 @@ proof fn no_other_date_matters(
   require now < end <= now + horizon, are_separate(lit)
   require home.has_dates(
     lighting,
-    now - home.reach() - rules.reach_after,
-    end + home.reach() + rules.reach_before + day,
+    now - home.margin() - rules.max_after_midnight,
+    end + home.margin() + rules.max_before_midnight + day,
   )
   require every time: Int {
     is_lit(lit, time)
@@ -68,8 +68,8 @@ proof fn no_other_date_matters(
   claim home.is_described_by(now, end, lit)
   claim home.is_marked_as(now, end, lighting.marked)
 
-  spec first = now - home.reach() - 1
-  spec last = end + home.reach()
+  spec first = now - home.margin() - 1
+  spec last = end + home.margin()
   prove every time in first..=last { is_lit(lighting.lit, time) == home.is_lit_outright(time) }
   prove every time in first..=last { is_lit(lighting.skipped, time) == home.is_skipped(time) }
   prove every time in first + 1200..=last - 1200 {
