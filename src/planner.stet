@@ -4,7 +4,7 @@ part promises, proofs/planner
 import ./calendar { Date, date_numbered, last_number, number_at }
 import ./clocks { ClockOffset, DaylightSaving }
 import ./periods { Period, are_separate, is_edge, is_lit }
-import ./rules { Boundary, Layer, Lighting, Rule }
+import ./rules { Boundary, Layer, Lighting, Rule, TimeOfDay }
 import ./schedule { Change, Schedule, horizon, state_at }
 import ./sun { Location }
 import ./units { ClockTime, day, eon, hour }

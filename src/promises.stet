@@ -1,6 +1,23 @@
 // What a household's light should do at any time, whenever its switch asks. Nothing here runs.
 part of planner
 
+// ## The promised lengths
+// These are in seconds, and apart from the code's own, so that one slip can't change both.
+
+// A marked rule is skipped if it would last under ten minutes.
+const stated_long_enough = 600
+
+// Skipped periods bridge a gap of under twenty minutes.
+const stated_bridge_limit = 1200
+
+// A vacation leaves a period at least a third of its length, so it can't make one of this length
+// short.
+const stated_never_short = 3 * stated_long_enough
+
+// A change moves by at most a third of the way to its neighbor, so one that's this far away or more
+// leaves it the whole variation.
+spec fn Household.neighbor_range(self) -> Int { 3 * @vacation.variation }
+
 // ## What the rules want
 
 spec fn Household.date(self, number: Int) -> Date {
@@ -25,8 +42,8 @@ spec fn Household.is_skipped(self, time: Int) -> Bool {
 // The light would go off around `time` for under twenty minutes, and skipped periods cover all of
 // that.
 spec fn Household.is_in_bridged_gap(self, time: Int) -> Bool {
-  any start in time - 1200..=time {
-    any end in time + 1..start + 1200 {
+  any start in time - stated_bridge_limit..=time {
+    any end in time + 1..start + stated_bridge_limit {
       @is_lit_outright(start - 1)
         and @is_lit_outright(end)
         and every between in start..end { not @is_lit_outright(between) and @is_skipped(between) }
@@ -161,7 +178,9 @@ spec fn Household.is_lit_without_marks(self, time: Int) -> Bool {
 
 // Light that would be unbroken without marks never goes off for less than twenty minutes.
 pub proof fn no_mark_opens_a_short_gap(home: Household, start: Int, end: Int, time: Int) {
-  require start <= time < end < start + 1200, home.wants_light(start - 1), home.wants_light(end)
+  require start <= time < end < start + stated_bridge_limit,
+    home.wants_light(start - 1),
+    home.wants_light(end)
   require every between in start..end { home.is_lit_without_marks(between) }
   claim home.wants_light(time)
 
@@ -186,7 +205,7 @@ spec fn Household.drawn(self, time: Int) -> Int {
   require -3 * eon <= time <= 3 * eon
   claim time - @vacation.variation <= result <= time + @vacation.variation
 
-  far = 3 * @vacation.variation
+  far = @neighbor_range()
   before = time - @change_before(time, time - far)
   after = @change_after(time, time + far) - time
   lit_length = if @wants_light(time) { after } else { before }
@@ -205,10 +224,10 @@ spec fn Household.has_marked_light(self, time: Int) -> Bool {
 spec fn Household.is_held(self, time: Int) -> Bool {
   require -2 * eon <= time <= 2 * eon
 
-  start = if @wants_light(time) { time } else { @change_before(time, time - 1800) }
-  end = if @wants_light(time) { @change_after(time, time + 1800) } else { time }
-  end - start < 1800
-    and @drawn(end) - @drawn(start) < 600
+  start = if @wants_light(time) { time } else { @change_before(time, time - stated_never_short) }
+  end = if @wants_light(time) { @change_after(time, time + stated_never_short) } else { time }
+  end - start < stated_never_short
+    and @drawn(end) - @drawn(start) < stated_long_enough
     and any between in start..end { @has_marked_light(between) }
 }
 
@@ -249,12 +268,12 @@ pub proof fn marked_rules_never_blink(
   require every between in start..end { home.wants_light(between) }
   require home.rules.has(rule), rule.is_marked, home.is_lit_by(rule, time)
   require not home.is_in_bridged_gap(time)
-  claim end - start >= 600
-  claim home.moved(end) - home.moved(start) >= 600
+  claim end - start >= stated_long_enough
+  claim home.moved(end) - home.moved(start) >= stated_long_enough
 
   prove home.has_marked_light(time)
-  prove home.change_after(start, start + 1800) == min(end, start + 1800)
-  prove home.change_before(end, end - 1800) == max(start, end - 1800)
+  prove home.change_after(start, start + stated_never_short) == min(end, start + stated_never_short)
+  prove home.change_before(end, end - stated_never_short) == max(start, end - stated_never_short)
 }
 
 // With no marked rule, every period lights however short it is, and every change goes to its draw.
@@ -319,7 +338,7 @@ pub proof fn asking_again_changes_nothing(home: Household, one: Schedule, other:
 
 // When a rule from sunset until the clock time `end` is over, if it starts on that date. Only a
 // time in the morning, by both the standard clock and the mean sun, is on the next day.
-spec fn Household.ending_time(self, end: Int, number: Int) -> Int {
+spec fn Household.ending_time(self, end: TimeOfDay, number: Int) -> Int {
   require -last_number <= number <= last_number
 
   date = @date(number)

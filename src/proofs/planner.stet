@@ -1,6 +1,24 @@
 // Why varying the periods of a few dates gives what promises.stet says of the whole calendar.
 part of planner
 
+// ## The margins around a schedule
+// Each is the one before it, and a step more.
+
+// A change that's this near can be moved into the schedule, or across its start.
+spec fn Household.move_margin(self) -> Int { @vacation.variation }
+
+// Whether such a change is held depends on the draw for the other end of its period.
+spec fn Household.hold_margin(self) -> Int { @move_margin() + stated_never_short }
+
+// That draw depends on the changes beside it.
+spec fn Household.draw_margin(self) -> Int { @hold_margin() + @neighbor_range() }
+
+spec fn is_within(margin: Int, now: Int, end: Int, time: Int) -> Bool {
+  now - margin <= time <= end + margin
+}
+
+// ## The dates that a plan looks at
+
 // Some rule puts `time` in the layer, counting the dates numbered from `first` up to `next`.
 spec fn Household.dates_add_to(self, layer: Layer, first: Int, next: Int, time: Int) -> Bool {
   any number in -last_number..=last_number {
@@ -18,30 +36,21 @@ spec fn Household.has_dates(self, lighting: Lighting, first: Int, next: Int) -> 
   }
 }
 
-// The periods are what the rules want, as far as a vacation can see from between `now` and `end`.
+// The periods are what the rules want, throughout the draw margin. That takes one second more at
+// the start, since a change is a difference from the second before it.
 spec fn Household.is_described_by(self, now: Int, end: Int, lit: [Period]) -> Bool {
   now < end <= now + horizon
     and are_separate(lit)
-    and every time in now - 4 * @vacation.variation - 1801..=end + 4 * @vacation.variation + 1800 {
+    and every time in now - @draw_margin() - 1..=end + @draw_margin() {
       is_lit(lit, time) == @wants_light(time)
     }
 }
 
-// The same, for what marked rules light.
+// The same for what marked rules light, which only matters to a period that may be held.
 spec fn Household.is_marked_as(self, now: Int, end: Int, marked: [Period]) -> Bool {
-  every time in now - @vacation.variation - 1800..=end + @vacation.variation + 1800 {
+  every time in now - @hold_margin()..=end + @hold_margin() {
     is_lit(marked, time) == @has_marked_light(time)
   }
-}
-
-// A change at `time` could be moved into a schedule from `now` to `end`, or across its start.
-spec fn Household.is_near(self, now: Int, end: Int, time: Int) -> Bool {
-  now - @vacation.variation <= time <= end + @vacation.variation
-}
-
-// The draw for a change at `time` could decide whether a near one is held.
-spec fn Household.is_in_reach(self, now: Int, end: Int, time: Int) -> Bool {
-  now - @vacation.variation - 1800 <= time <= end + @vacation.variation + 1800
 }
 
 // Earlier dates' periods have ended before anything that a schedule depends on, and later ones
@@ -62,17 +71,18 @@ proof fn no_other_date_matters(
   require every time: Int {
     is_lit(lit, time)
       == (is_lit(lighting.lit, time)
-        or periods.is_in_bridged_gap(lighting.lit, lighting.skipped, 1200, time))
+        or periods.is_in_bridged_gap(lighting.lit, lighting.skipped, stated_bridge_limit, time))
   }
 
   claim home.is_described_by(now, end, lit)
   claim home.is_marked_as(now, end, lighting.marked)
 
+  // What's bridged is known wherever the periods are, except within the limit of either end.
   spec first = now - home.margin() - 1
   spec last = end + home.margin()
   prove every time in first..=last { is_lit(lighting.lit, time) == home.is_lit_outright(time) }
   prove every time in first..=last { is_lit(lighting.skipped, time) == home.is_skipped(time) }
-  prove every time in first + 1200..=last - 1200 {
+  prove every time in first + stated_bridge_limit..=last - stated_bridge_limit {
     is_lit(lit, time) == home.wants_light(time)
   } by {
     same_gaps(home, lighting, time)
@@ -80,14 +90,16 @@ proof fn no_other_date_matters(
 }
 
 proof fn same_gaps(home: Household, lighting: Lighting, time: Int) {
-  require every near in time - 1200..=time + 1200 {
+  require every near in time - stated_bridge_limit..=time + stated_bridge_limit {
     is_lit(lighting.lit, near) == home.is_lit_outright(near)
       and is_lit(lighting.skipped, near) == home.is_skipped(near)
   }
 
-  claim periods.is_in_bridged_gap(lighting.lit, lighting.skipped, 1200, time)
+  claim periods.is_in_bridged_gap(lighting.lit, lighting.skipped, stated_bridge_limit, time)
     == home.is_in_bridged_gap(time)
 }
+
+// ## Varying those dates' periods
 
 proof fn edges_are_ends(periods: [Period], time: Int) {
   require are_separate(periods)
@@ -111,12 +123,12 @@ proof fn start_is_drawn(
   i: Int,
 ) {
   require home.is_described_by(now, end, lit), home.vacation.moves(lit, varied)
-  require 0 <= i < lit.size, home.is_in_reach(now, end, lit[i].start)
+  require 0 <= i < lit.size, is_within(home.hold_margin(), now, end, lit[i].start)
   claim home.wants_change(lit[i].start) and home.wants_light(lit[i].start)
   claim home.drawn(lit[i].start) == varied[i].start
 
   time = lit[i].start
-  far = 3 * home.vacation.variation
+  far = home.neighbor_range()
   before = if i > 0 { max(time - far, lit[i - 1].end) } else { time - far }
   after = min(time + far, lit[i].end)
   neighbors(home, now, end, lit, time, before, after)
@@ -131,18 +143,18 @@ proof fn end_is_drawn(
   i: Int,
 ) {
   require home.is_described_by(now, end, lit), home.vacation.moves(lit, varied)
-  require 0 <= i < lit.size, home.is_in_reach(now, end, lit[i].end)
+  require 0 <= i < lit.size, is_within(home.hold_margin(), now, end, lit[i].end)
   claim home.wants_change(lit[i].end) and not home.wants_light(lit[i].end)
   claim home.drawn(lit[i].end) == varied[i].end
 
   time = lit[i].end
-  far = 3 * home.vacation.variation
+  far = home.neighbor_range()
   before = max(time - far, lit[i].start)
   after = if i + 1 < lit.size { min(time + far, lit[i + 1].start) } else { time + far }
   neighbors(home, now, end, lit, time, before, after)
 }
 
-// A change is moved according to the edges beside it, or to the limits of its reach.
+// A change is moved according to the edges beside it, or to the ends of the neighbor range.
 proof fn neighbors(
   home: Household,
   now: ClockTime,
@@ -152,14 +164,10 @@ proof fn neighbors(
   before: Int,
   after: Int,
 ) {
-  require home.is_described_by(now, end, lit), home.is_in_reach(now, end, time)
-  require time - 3 * home.vacation.variation
-    <= before
-    <= time
-    <= after
-    <= time + 3 * home.vacation.variation
-  require before == time - 3 * home.vacation.variation or (before < time and is_edge(lit, before))
-  require after == time + 3 * home.vacation.variation or (after > time and is_edge(lit, after))
+  require home.is_described_by(now, end, lit), is_within(home.hold_margin(), now, end, time)
+  require time - home.neighbor_range() <= before <= time <= after <= time + home.neighbor_range()
+  require before == time - home.neighbor_range() or (before < time and is_edge(lit, before))
+  require after == time + home.neighbor_range() or (after > time and is_edge(lit, after))
   require every between in before + 1..time { not is_edge(lit, between) }
   require every between in time + 1..after { not is_edge(lit, between) }
   claim home.drawn(time)
@@ -169,7 +177,7 @@ proof fn neighbors(
       home.vacation.destination(time, time - before, min(time - before, after - time))
     }
 
-  far = 3 * home.vacation.variation
+  far = home.neighbor_range()
 
   // The search through the calendar stops where the list says, on each side.
   prove home.change_before(time, time - far) == before
@@ -189,13 +197,14 @@ proof fn start_is_moved(
 ) {
   require home.is_described_by(now, end, lit), home.is_marked_as(now, end, marked)
   require home.vacation.moves(lit, drawn), vacation.keeps_marked_long(lit, drawn, marked, varied)
-  require 0 <= i < lit.size, home.is_near(now, end, lit[i].start)
+  require 0 <= i < lit.size, is_within(home.move_margin(), now, end, lit[i].start)
   claim home.wants_change(lit[i].start) and home.wants_light(lit[i].start)
   claim home.moved(lit[i].start) == varied[i].start
 
   start_is_drawn(home, now, end, lit, drawn, i)
-  if lit[i].end - lit[i].start < 1800 { end_is_drawn(home, now, end, lit, drawn, i) }
-  prove home.change_after(lit[i].start, lit[i].start + 1800) == min(lit[i].end, lit[i].start + 1800)
+  if lit[i].end - lit[i].start < stated_never_short { end_is_drawn(home, now, end, lit, drawn, i) }
+  prove home.change_after(lit[i].start, lit[i].start + stated_never_short)
+    == min(lit[i].end, lit[i].start + stated_never_short)
 }
 
 proof fn end_is_moved(
@@ -210,13 +219,17 @@ proof fn end_is_moved(
 ) {
   require home.is_described_by(now, end, lit), home.is_marked_as(now, end, marked)
   require home.vacation.moves(lit, drawn), vacation.keeps_marked_long(lit, drawn, marked, varied)
-  require 0 <= i < lit.size, home.is_near(now, end, lit[i].end)
+  require 0 <= i < lit.size, is_within(home.move_margin(), now, end, lit[i].end)
   claim home.wants_change(lit[i].end) and not home.wants_light(lit[i].end)
   claim home.moved(lit[i].end) == varied[i].end
 
   end_is_drawn(home, now, end, lit, drawn, i)
-  if lit[i].end - lit[i].start < 1800 { start_is_drawn(home, now, end, lit, drawn, i) }
-  prove home.change_before(lit[i].end, lit[i].end - 1800) == max(lit[i].start, lit[i].end - 1800)
+  if lit[i].end - lit[i].start < stated_never_short {
+    start_is_drawn(home, now, end, lit, drawn, i)
+  }
+
+  prove home.change_before(lit[i].end, lit[i].end - stated_never_short)
+    == max(lit[i].start, lit[i].end - stated_never_short)
 }
 
 // No change reaches the time that its neighbor had, or the time that it has now.
@@ -281,7 +294,7 @@ proof fn varied_as_promised(
   }
 
   prove every i in 0..lit.size {
-    if home.is_near(now, end, lit[i].start) {
+    if is_within(home.move_margin(), now, end, lit[i].start) {
       home.wants_change(lit[i].start)
         and home.wants_light(lit[i].start)
         and home.moved(lit[i].start) == varied[i].start
@@ -291,7 +304,7 @@ proof fn varied_as_promised(
   }
 
   prove every i in 0..lit.size {
-    if home.is_near(now, end, lit[i].end) {
+    if is_within(home.move_margin(), now, end, lit[i].end) {
       home.wants_change(lit[i].end)
         and not home.wants_light(lit[i].end)
         and home.moved(lit[i].end) == varied[i].end
@@ -300,6 +313,8 @@ proof fn varied_as_promised(
     end_is_moved(home, now, end, lit, marked, drawn, varied, i)
   }
 }
+
+// ## Lemmas for the other promises
 
 // Only a change within the variation can make the light differ from what the rules want.
 proof fn light_was_wanted(home: Household, time: Int) {
@@ -321,7 +336,7 @@ proof fn unlit_until_sunset(home: Household, rule: Rule, number: Int, time: Int)
 
 // Widens the dark times from `start` up to `end`, until there's light on both sides.
 proof fn gap_is_within(home: Household, first: Int, last: Int, start: Int, end: Int, time: Int) {
-  require first <= start <= time < end <= last < first + 1200
+  require first <= start <= time < end <= last < first + stated_bridge_limit
   require home.wants_light(first - 1), home.wants_light(last)
   require every between in first..last { home.is_lit_without_marks(between) }
   require every between in start..end { not home.wants_light(between) }
