@@ -1,20 +1,26 @@
 # Dusk Schedule for Switches
 
-A UDP server that lets a cheap wall switch follow the seasons. The switch sends its location, its clock offset, when its clocks change, and its rules, such as "on from half an hour before sunset until eleven". It gets back its present state, as many changes as fit, up to 180 days ahead, and a time to ask again. It needs no calendar, sends the same request all year, and only has to count seconds.
+This is a UDP server that lets a cheap wall switch follow the seasons without doing any astronomy. The switch sends its location, its clock settings and its rules, such as "on from half an hour before sunset until eleven". The server replies with the light's present state, a list of exact times at which to switch, and a time to ask again. So the switch needs no calendar. It sends the same request all year, and only has to count seconds.
+
+A household can also have a rule skipped on the days when it would only blink, and have its times varied while it's on vacation.
+
+## Running the server
+Build it, and give it an address to listen on:
 
     stet build
     tmp/main --listen 127.0.0.1:7878
 
-The server saves nothing, and stops on SIGTERM. Keep its clock right, since every schedule starts from it. While that's before 1 January 2025 at 00:00 UTC, the server replies to nothing, so switches keep their last schedule. It says so on standard error if it starts that way, and answers as soon as its clock reaches that time, with no restart.
+It prints `listening on 127.0.0.1:7878`, and saves nothing.
 
-This Python plays a switch in London with the rule above:
+## Asking for a schedule
+While the server is running, run this with `python3`. It plays a switch in London with the rule above.
 
 ```python
 import socket, struct, time
 
-request = struct.pack(">4sIBBhiiIB", b"DSKQ", 42, 2, 1, 0, 51_507_400, -127_800, 0, 0)
+request = struct.pack(">4sIBBhiiIB", b"DSKQ", 42, 2, 1, 0, 51_507_400, -127_800, 0, 0)  # London
 request += struct.pack(">BBBBhBBBh", 60, 3, 5, 6, 60, 10, 5, 6, 120)  # The UK's daylight saving
-request += struct.pack(">BBhBh", 0x7F, 2, -30, 0, 23 * 60)
+request += struct.pack(">BBhBh", 0x7F, 2, -30, 0, 23 * 60)  # The rule, for every day
 switch = socket.socket(socket.AF_INET, socket.SOCK_DGRAM)
 switch.settimeout(2)
 switch.sendto(request.ljust(64, b"\0"), ("127.0.0.1", 7878))
@@ -28,6 +34,28 @@ for (change,) in struct.iter_unpack(">I", reply[29:]):
 when = time.gmtime(now + covered)
 print(time.strftime("%a %H:%M:%S UTC", when), "off, if no new schedule has come")
 ```
+
+What it prints depends on when you run it. At 20:00 UTC on Wednesday 6 January 2027, it's this:
+
+```text
+on now; ask again in 86400 s
+Wed 23:00:00 UTC off
+Thu 15:38:59 UTC on
+Thu 23:00:00 UTC off
+Fri 15:40:18 UTC on
+Fri 23:00:00 UTC off
+Sat 15:41:39 UTC on
+Sat 23:00:00 UTC off
+Sun 15:43:02 UTC on
+Sun 23:00:00 UTC off, if no new schedule has come
+```
+
+The light comes on a little later each day, as the sunset does. This 64-byte request has room for eight changes, and a larger one gets more.
+
+## Keeping the server running
+Keep the server's clock right, since every schedule starts from it. A clock that's before 1 January 2025 at 00:00 UTC can't have been set, so the server then replies to nothing, and switches keep their last schedule. It says so on standard error if it starts that way. It answers as soon as its clock reaches that time, with no restart.
+
+The server stops on SIGTERM, and exits with code 0. It exits with 2 if `--listen` is missing or isn't an address, and with 1 for any other failure, such as a port that's in use.
 
 ## The protocol
 Numbers are big-endian. A **request** is one datagram of 64 to 1,200 bytes. A reply is never larger than its request, so pad the request with zeros to the size of the switch's buffer: 64 bytes make room for 8 changes, and every 4 more for another.

@@ -1,5 +1,5 @@
 // How much a schedule covers, and when a switch is told to ask again.
-import ./client { ask, evening_request, read_reply, reply_to }
+import ./client { ask, evening_request, hex, read_reply, reply_to, request_from }
 import ./fixtures { at, clock, evening, in_london, january_noon, london, six_to_eleven }
 import ./periods { merge, periods_of }
 import ./planner { Household }
@@ -78,10 +78,14 @@ test "with no rules, the light is off for 180 days" {
   expect ask(home, size: each(64, 1200), version: 1).stays(:off)
 }
 
-// test/readme_switch.py has a switch follow this reply to its end.
+// This is README.md's example. test/readme_switch.py has it follow this reply to its end.
 test "a schedule can run out with the light on" {
-  reply = ask(in_london([evening]), at("2027-01-06T20:00Z"))
-  expect reply.changes[7].is_on and reply.covered == 356_400
+  request = request_from(in_london([evening]))
+  expect request[..25] == hex("44534b51 0000002a 02 01 0000 0311f0c8 fffe0cc8 00000000 00")
+  expect request[25..43] == hex("3c 030506003c 0a05060078 7f 02ffe2 000564")
+
+  reply = read_reply(reply_to(request, at("2027-01-06T20:00Z")))
+  expect reply.changes[7].is_on and reply.covered == 356_400 and reply.ask_again == 86_400
   expect reply.times(from: :on)
     == [10_800, 70_739, 97_200, 157_218, 183_600, 243_699, 270_000, 330_182]
 }
