@@ -21,5 +21,3 @@ These hold for both versions of the protocol.
 - A change at the very second of a request is part of the present state.
 - A request with several faults is told of the first in this order: version, size, offset, location, daylight saving, and then its rules or their number. So an offset of 841 gets status 4, whatever its saving.
 - A rule with no weekdays is accepted and does nothing. With no rules, the light is off.
-- A vacation varies the periods after they're merged, so rules that touch never open a gap. A change moves at most a third of the way into the period or gap beside it. Each end of a lit period also moves outward by at most a third of that period's length. Thirds are rounded down to a second, and changes spread over all that these limits allow.
-- When a marked rule holds a period to its times from home, every other change moves as it would without the mark.

@@ -156,7 +156,17 @@ In London, "06:30 until sunrise" lights for five seconds on 12 September 2027, a
 - That goes for every kind of start and end. The length is the whole period's, in elapsed seconds, even if it runs past midnight or began before the request.
 - Each marked rule is measured alone, whatever other rules touch or overlap it.
 - **Skipping doesn't make the lamp blink off.** Take a gap between two periods that aren't skipped. If it lasts under 1,200 elapsed seconds, and skipped periods cover all of it, they **bridge** it, and the lamp stays on. So between "05:00 until 06:30" and "sunrise until 09:00", the rule above keeps the lamp on for its five seconds. That goes for every kind of start and end, on any date. Any other gap stays as it is, and a skipped period lights nothing else.
-- **A vacation** never changes what's skipped, and varies the periods around a bridged gap as one. If it would cut a lit period below ten minutes, and a marked rule that isn't skipped lights any of that period, then the period keeps its times from home.
+
+## Vacations
+A vacation moves each change a little, so that an empty house doesn't look as if it's on a timer. To start one, send a variation of 1 to 255 minutes, and a seed. To end it, send a variation of 0.
+
+Take "18:00 until 19:30" in London, with a seed of 9 and a variation of 30. On 6 January 2027 the light is on from 18:07:01 until 19:21:20, and on the next day from 17:30:55 until 19:31:26.
+
+- Each change moves earlier or later by no more than the variation. None is added, dropped or swapped with another.
+- The same settings and seed always give the same times, so asking again changes nothing. Another seed gives other times.
+- Periods that touch or overlap, or whose gap is bridged, are varied as one. So no gap opens between them.
+- Short periods and gaps move less. A change moves at most a third of the way into the period or gap beside it, and each end of a lit period moves outward by at most a third of that period's length. Thirds are rounded down to a second, and changes spread over all that these limits allow. So half an hour of light lasts from 10 to 50 minutes, however large the variation.
+- A vacation never changes what's skipped. If it would leave a lit period under ten minutes, and a marked rule that isn't skipped lights any of that period, then the period is **held** to its times from home. Every other change moves as it would without the mark.
 
 ## Limits
 - **A rule's wording decides the day on which it ends,** and never where the sun is that day. Near the divide at noon, that can surprise: in Tokyo "sunset until 11:45" never lights, and in Nome at midwinter "12:00 until sunrise" never goes off. So can the divide at 03:00: "sunrise until 03:00" never lights in London.
