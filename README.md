@@ -181,6 +181,9 @@ Take "18:00 until 19:30" in London, with a seed of 9 and a variation of 30. On 6
 - **Floods are for the network to prevent.** There's no quota, so a sender that's faster than the server crowds out the rest until it stops. That takes about 160 of the slowest requests a second. Switches keep their last schedule meanwhile.
 
 ## What's proved, and what's tested
+In short, it's proved that from 2025 on, a valid request gets a schedule that follows its rules, by the calculated sun and within any vacation's limits. The changes alternate, a late sunset never leaves the light on all night, asking again changes nothing, and no reply is larger than its request. One bound on the sun's formulas is checked on every call instead. It's only tested that the calculated sun agrees with a second formula and a few remembered times, that a vacation's times look random, and that the server receives datagrams, starts and stops as it should.
+
+### Proved
 These are proved, from a request's bytes to its reply's, for any time within 18,000 years of 1970. The proofs take the formulas for the sun's position, solar noon and solar midnight as given. They also trust the server's clock, and show that a reply is handed to the network, not that it arrives.
 
 **Replies**
@@ -208,7 +211,7 @@ These are proved, from a request's bytes to its reply's, for any time within 18,
 - If one rule ends at the clock time at which another starts, they still meet when the clocks change, unless one of them is marked and skipped.
 
 **Marked rules**
-- A marked rule is skipped on just the dates when it would last under ten minutes. Skipped periods keep the lamp on through just the gaps described above.
+- A marked rule is skipped on just the dates when it would last under ten minutes. Skipped periods bridge just the gaps described above.
 - At home, marks never open a gap of under twenty minutes in light that would be unbroken without them.
 - A skipped period never switches the lamp on or off. Each change comes from the start or the end of a period that isn't skipped.
 - When a marked rule lights and isn't skipped, the lamp is on for ten minutes or more, on vacation too.
@@ -219,18 +222,32 @@ These are proved, from a request's bytes to its reply's, for any time within 18,
 - Each lit period, and each gap, keeps at least a third of its length.
 - Each end of a lit period moves by at most a third of the period's length, so it's never more than five thirds as long as the rules asked. Rules that touch or overlap, or whose gap is bridged, count as one period.
 
-**Checked on every call:** that the calculated solar noon and midnight are within 30 minutes of 12:00 and 00:00 by mean solar time. If they weren't, that request would get no reply. It depends only on the time, and a test that samples the whole range finds them within 20.
+### Checked on every call
+The server checks that the calculated solar noon and midnight are within 30 minutes of 12:00 and 00:00 by mean solar time. If they weren't, that request would get no reply. It depends only on the time, and a test that samples the whole range finds them within 20.
 
-**Only tested**
-- That the calculated sun matches the real one. Its times are within a minute of an almanac's at five solstices, and of a second formula up to 60° from the equator until 2100. Beyond 60°, its height agrees with that formula's to 0.05° through 2027, or 0.25° at the poles themselves. That can be a large error in time on days when the sun barely crosses the horizon.
-- That a vacation moves changes at all, spreads them over all that its limits allow, and differs from seed to seed.
-- That version 1, and any request with no marked rule, gets the same replies from one release to the next, from 2025 on.
-- That the months have their real lengths. They agree with Stet's own calendar for the years 0 to 9999.
-- That the Python above makes each change, and goes off when its schedule runs out.
-- Receiving datagrams, serving many switches at once, outlasting a network error, the line about an unset clock, and stopping.
+### Only tested
+- The calculated sun agrees with two rough references, but has never been compared with an almanac or an observation. Its times are within a minute of five solstices' sunrises and sunsets that were written from memory. They're also within a minute of a second formula's, at sampled places and dates up to 60° from the equator until 2100. Beyond 60°, its height agrees with that formula's to 0.05° through 2027, or 0.25° at the poles themselves. That can be a large error in time on days when the sun barely crosses the horizon.
+- A vacation does move changes, spreads them over all that its limits allow, and differs from seed to seed.
+- Schedules stay the same from one release to the next, in both versions. Samples of the sun's times, a vacation's moves and whole schedules are compared with recorded ones.
+- The months have their real lengths. They agree with Stet's own calendar for the years 0 to 9999.
+- The Python above prints what's shown, makes each change, and goes off when its schedule runs out.
+- A request with several faults is told of them in a fixed order.
+- The server receives datagrams, serves many switches at once and outlasts a network error. It writes the line about an unset clock, and exits with the codes above.
 
 ## The code
-In src/, main has the socket and wire the bytes. planner joins the rest, in this order: sun, clocks (daylight saving, on gregorian's dates), calendar, rules, periods (merging), vacation and schedule. Two files only define what's claimed: protocol has the tables of bytes, and promises has what a household's light should do, with its lemmas in src/proofs/. test/run.stet tries the built server, and test/readme_switch.py the Python above.
+The code is in src/. main.stet has the socket, and wire.stet reads and writes the bytes. planner.stet works out a schedule, using these modules in turn:
+
+1. sun finds each sunrise and sunset.
+2. clocks finds when daylight saving starts and ends, on gregorian's dates.
+3. calendar puts those together for each date.
+4. rules gives each rule's period on each date, and decides which are skipped.
+5. periods merges them, and bridges gaps.
+6. vacation moves the changes.
+7. schedule lists as many as fit.
+
+Two files only define what's claimed. protocol.stet has the tables of bytes, and promises.stet has what a household's light should do, with its lemmas in src/proofs/.
+
+To check everything, run `stet prove --thorough` and then `stet test --thorough --scripts`, which needs `python3`. Of those scripts, test/run.stet tries the built server, and test/readme_switch.py tries the Python above.
 
 Each subject's tests are in one file of src/:
 
@@ -247,7 +264,8 @@ Each subject's tests are in one file of src/:
 
 The other modules' tests are beside them. fixtures.tests has the places, times and rules that tests share, and client.tests builds requests and reads replies.
 
-The server uses one core and 2 to 7 MB. A request's work grows with the days that its schedule covers. These are replies a second, measured over the loopback address with about eight requests waiting. They vary by a fifth from run to run:
+## Speed
+The server uses one core and 2 to 7 MB. A request's work grows with the days that its schedule covers. These are replies a second, measured over the loopback address with about eight requests waiting. They depend on the machine, and vary by a fifth from run to run:
 
 | Request | Version 1 | Version 2, with daylight saving |
 |-|-|-|

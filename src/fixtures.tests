@@ -53,7 +53,7 @@ pub fn at(text: Str) -> Int {
   (time.parse("{text[..16]}:00{text[16..]}") else panic("a bad time: {text}")).seconds()
 }
 
-// Almanacs give the sun's times to the minute.
+// The tests' sunrises and sunsets are only written to the minute.
 pub fn is_about(time: Int, expected: Str) -> Bool { (time - at(expected)).abs() <= 60 }
 
 pub const january_noon = at("2027-01-06T12:00Z")  // It's a Wednesday.

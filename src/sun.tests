@@ -2,8 +2,8 @@ import ./fixtures { at, is_about, london, new_york, reykjavik, sydney, tromso }
 
 fn Location.on(self, midnight: Int) -> Daylight { @daylight(@mean_noon(midnight)) }
 
-// These well-known solstice times were written from memory, with no almanac at hand.
-test "the sun's times match the almanac's" {
+// These times are well known, but haven't been checked against an almanac.
+test "the sun's times are within a minute of five solstices' that were written from memory" {
   (location, midnight, sunrise, sunset) = each(
     (london, "2027-06-21T00:00+01:00", "2027-06-21T04:43+01:00", "2027-06-21T21:21+01:00"),
     (london, "2027-12-21T00:00Z", "2027-12-21T08:04Z", "2027-12-21T15:53Z"),
