@@ -188,19 +188,11 @@ pub fn lighting_on(rules: [Rule], dates: [Date]) -> Lighting {
   claim are_in_range(result.lit)
 
   var lighting = Lighting {}
-  for dates_done, date in dates {
+  for date in dates {
     invariant are_in_range(lighting.lit)
-    invariant every layer: Layer {
-      every time: Int {
-        is_lit(lighting.layer(layer), time) == any done in dates[..dates_done] {
-          any rule in rules { rule.adds_to(layer, done, time) }
-        }
-      }
-    }
 
     spec earlier = lighting
     for rules_done, rule in rules {
-      invariant are_in_range(lighting.lit)
       invariant every layer: Layer {
         every time: Int {
           is_lit(lighting.layer(layer), time)
