@@ -169,7 +169,7 @@ Take "18:00 until 19:30" in London, with a seed of 9 and a variation of 30. On 6
 - A vacation never changes what's skipped. If it would leave a lit period under ten minutes, and a marked rule that isn't skipped lights any of that period, then the period is **held** to its times from home. Every other change moves as it would without the mark.
 
 ## Limits
-- **A rule's wording decides the day on which it ends,** and never where the sun is that day. Near the divide at noon, that can surprise: in Tokyo "sunset until 11:45" never lights, and in Nome at midwinter "12:00 until sunrise" never goes off. So can the divide at 03:00: "sunrise until 03:00" never lights in London.
+- **A rule's wording decides the day on which it ends,** and never where the sun is that day. Near the divide at noon, that can surprise: in Tokyo "sunset until 11:45" never lights, and in Nome "12:00 until sunrise" stays on day and night around midwinter. So can the divide at 03:00: "sunrise until 03:00" never lights in London.
 - **Rules that nearly meet leave their short gap,** marked or not. With "07:00 until 17:00" and "sunset until 23:00", London's lamp is off for 25 seconds on 7 February 2027.
 - **When the clocks go back, a period between clock times that spans the change is longer by the saving,** so a short marked rule can light. In London, a marked "01:55 until 02:00" lights for 65 minutes that night.
 - **Skipped periods in a row can leave a gap of twenty minutes or more,** and a clock change can bring them to that. Take marked rules from 00:40 until 00:49, 00:49 until 00:55 and 00:55 until 01:30, with light before and after. London's lamp stays on, except on the night when the clocks go forward, and all three are skipped.
@@ -226,7 +226,7 @@ These are proved, from a request's bytes to its reply's, for any time within 18,
 The server checks that the calculated solar noon and midnight are within 30 minutes of 12:00 and 00:00 by mean solar time. If they weren't, that request would get no reply. It depends only on the time, and a test that samples the whole range finds them within 20.
 
 ### Only tested
-- The calculated sun agrees with two rough references, but has never been compared with an almanac or an observation. Its times are within a minute of five solstices' sunrises and sunsets that were written from memory. They're also within a minute of a second formula's, at sampled places and dates up to 60° from the equator until 2100. Beyond 60°, its height agrees with that formula's to 0.05° through 2027, or 0.25° at the poles themselves. That can be a large error in time on days when the sun barely crosses the horizon.
+- The calculated sun agrees with two rough references, but no test compares it with an almanac or an observation. Its times are within a minute of five pairs of solstice times that were written from memory. They're also within a minute of a second formula's, at sampled places and dates up to 60° from the equator until 2100. Beyond 60°, its height agrees with that formula's to 0.05° through 2027, or 0.25° at the poles themselves. That can be a large error in time on days when the sun barely crosses the horizon.
 - A vacation does move changes, spreads them over all that its limits allow, and differs from seed to seed.
 - Schedules stay the same from one release to the next, in both versions. Samples of the sun's times, a vacation's moves and whole schedules are compared with recorded ones.
 - The months have their real lengths. They agree with Stet's own calendar for the years 0 to 9999.
